@@ -1,0 +1,3 @@
+import ./roll { Roll }
+
+pub fn rolled(text: Str) -> Roll { Roll.parse(text) else panic("that isn't a roll") }

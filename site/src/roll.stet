@@ -1,0 +1,33 @@
+// What a roll is, and which word it spells.
+
+// Words are spelled in capitals, so each byte is one letter.
+pub type Word = Text where it.size > 0 and it.bytes.all(letter => letter is 'A'..='Z')
+
+// `opening` counts the wrapper's letters that come before the filling.
+pub data Roll { wrapper: Word, filling: Word, opening: Int } where 1 <= opening < wrapper.size
+
+pub fn Roll.front(self) -> Str { @wrapper[..@opening] }
+
+pub fn Roll.back(self) -> Str { @wrapper[@opening..] }
+
+pub fn Roll.word(self) -> Text {
+  // The filling stays whole, and the wrapper is round it, with a letter or more on each side.
+  spec end = @opening + @filling.size
+  claim 0 < @opening and end < result.size
+  claim result.bytes[@opening..end] == @filling.bytes
+  claim result.bytes[..@opening] + result.bytes[end..] == @wrapper.bytes
+
+  "{@front()}{@filling}{@back()}"
+}
+
+pub fn Roll.competes_with(self, other: Roll) -> Bool {
+  @wrapper == other.wrapper or @filling == other.filling
+}
+
+// Reads a roll that's written with its filling in brackets, such as "PA(TEN)T".
+pub fn Roll.parse(text: Str) -> Roll? {
+  (front, some(rest)) = text.cut('(') else return none
+  (filling, some(back)) = rest.cut(')') else return none
+  if front.is_empty() or back.is_empty() { return none }
+  Roll { wrapper: try Word.of("{front}{back}"), filling: try Word.of(filling), opening: front.size }
+}
