@@ -10,7 +10,13 @@ pub fn Roll.front(self) -> Str { @wrapper[..@opening] }
 
 pub fn Roll.back(self) -> Str { @wrapper[@opening..] }
 
+pub spec fn Roll.spells(self, word: Str) -> Bool {
+  word.bytes == @wrapper.bytes[..@opening] + @filling.bytes + @wrapper.bytes[@opening..]
+}
+
 pub fn Roll.word(self) -> Text {
+  claim @spells(result)
+
   // The filling stays whole, and the wrapper is round it, with a letter or more on each side.
   spec end = @opening + @filling.size
   claim 0 < @opening and end < result.size
@@ -22,6 +28,25 @@ pub fn Roll.word(self) -> Text {
 
 pub fn Roll.competes_with(self, other: Roll) -> Bool {
   @wrapper == other.wrapper or @filling == other.filling
+}
+
+// Returns a roll for each place where the wrapper can be opened.
+pub fn rolls_of(wrapper: Word, filling: Word) -> List<Roll> {
+  claim every roll: Roll {
+    result.has(roll) == (roll.wrapper == wrapper and roll.filling == filling)
+  }
+
+  var rolls = List<Roll>()
+  for opening in 1..wrapper.size {
+    invariant every roll: Roll {
+      rolls.has(roll)
+        == (roll.wrapper == wrapper and roll.filling == filling and roll.opening < opening)
+    }
+
+    rolls.push(Roll { wrapper, filling, opening })
+  }
+
+  rolls
 }
 
 // Reads a roll that's written with its filling in brackets, such as "PA(TEN)T".

@@ -1,0 +1,94 @@
+// What's on the counter and who is waiting, and whether the one can stretch to the other.
+import ./roll { Roll, Word, rolls_of }
+
+pub data Stall { wrappers: List<Word>, fillings: List<Word>, orders: List<Word> }
+
+pub fn Stall.has_stock_for(self, roll: Roll) -> Bool {
+  @wrappers.has(roll.wrapper) and @fillings.has(roll.filling)
+}
+
+// A roll uses up its ingredients, whether or not anyone ordered its word.
+pub fn Stall.after(self, roll: Roll) -> Stall {
+  word = roll.word()
+  Stall {
+    wrappers: @wrappers.filter(wrapper => wrapper != roll.wrapper),
+    fillings: @fillings.filter(filling => filling != roll.filling),
+    orders: @orders.filter(order => order != word),
+  }
+}
+
+// These rolls can all be made from the stock, with no ingredient used twice.
+pub spec fn Stall.can_make(self, rolls: [Roll]) -> Bool {
+  every i in 0..rolls.size {
+    @has_stock_for(rolls[i]) and every j in 0..i { not rolls[i].competes_with(rolls[j]) }
+  }
+}
+
+pub spec fn Stall.is_served_by(self, rolls: [Roll]) -> Bool {
+  @can_make(rolls) and every order in @orders {
+    any roll in rolls { roll.spells(order) }
+  }
+}
+
+pub spec fn Stall.can_serve_everyone(self) -> Bool {
+  any plan: [Roll] { @is_served_by(plan) }
+}
+
+// Returns every roll of this stock, whether or not it spells a word.
+pub fn Stall.possible_rolls(self) -> List<Roll> {
+  claim every roll: Roll { result.has(roll) == @has_stock_for(roll) }
+
+  @wrappers.flat_map(wrapper => @fillings.flat_map(filling => rolls_of(wrapper, filling)))
+}
+
+// Returns every roll of this stock that spells the word.
+pub fn Stall.ways_to_make(self, word: Str) -> List<Roll> {
+  claim every roll: Roll {
+    result.has(roll) == (@has_stock_for(roll) and roll.word() == word)
+  }
+
+  @possible_rolls().filter(roll => roll.word() == word)
+}
+
+// Returns rolls that would serve everyone who is waiting, or none if no rolls would.
+pub fn Stall.find_plan(self) -> List<Roll>? {
+  claim if result is some(plan) { @is_served_by(plan) }
+  claim (result is none) == not @can_serve_everyone()
+
+  order = @orders.first() else return some([])
+  ways = @ways_to_make(order)
+  for tried, way in ways {
+    invariant every plan: [Roll] {
+      if @is_served_by(plan) {
+        every earlier in ways[..tried] { not plan.has(earlier) }
+      }
+    }
+
+    if @after(way).find_plan() is some(rest) {
+      proof plan_extends(self, way, rest)
+      return [way] + rest
+    }
+
+    prove every plan: [Roll] { not (@is_served_by(plan) and plan.has(way)) } by {
+      plans_avoid_dead_end(self, way, plan)
+    }
+  }
+
+  none
+}
+
+// A roll, followed by a plan for what it leaves, is a plan.
+proof fn plan_extends(stall: Stall, roll: Roll, rest: [Roll]) {
+  require stall.has_stock_for(roll) and stall.after(roll).is_served_by(rest)
+  claim stall.is_served_by([roll] + rest)
+}
+
+// A plan's rolls can be made in any order, so a roll that leaves no plan is part of none.
+proof fn plans_avoid_dead_end(stall: Stall, roll: Roll, plan: [Roll]) {
+  require not stall.after(roll).can_serve_everyone()
+  claim not (stall.is_served_by(plan) and plan.has(roll))
+
+  if stall.is_served_by(plan) and plan.find(roll) is some(at) {
+    prove stall.after(roll).is_served_by(plan[..at] + plan[at + 1..])
+  }
+}
