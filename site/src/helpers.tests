@@ -1,3 +1,4 @@
+import ./evening { Evening }
 import ./menu { read_words }
 import ./roll { Roll, Word }
 import ./stall { Stall }
@@ -11,4 +12,14 @@ pub fn forked_stall() -> Stall {
     fillings: read_words("AT TEN OT HE"),
     orders: read_words("PATENT POTENT CHEAT"),
   }
+}
+
+// Opens the stall, and makes rolls such as "PA(TEN)T C(HE)AT".
+pub fn played(stall: Stall, rolls: Str) -> Evening {
+  var evening = Evening.open(stall) else panic("that stall can't open")
+  for text in rolls.words() {
+    if not evening.make(rolled(text)) { panic("that roll was refused") }
+  }
+
+  evening
 }

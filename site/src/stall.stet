@@ -8,12 +8,22 @@ pub fn Stall.has_stock_for(self, roll: Roll) -> Bool {
 }
 
 // A roll uses up its ingredients, whether or not anyone ordered its word.
-pub fn Stall.after(self, roll: Roll) -> Stall {
-  word = roll.word()
+pub fn Stall.after(self, rolls: [Roll]) -> Stall {
+  claim every other: Roll {
+    result.has_stock_for(other)
+      == (@has_stock_for(other) and every roll in rolls { not other.competes_with(roll) })
+  }
+
+  claim every order: Word {
+    result.orders.has(order)
+      == (@orders.has(order) and every roll in rolls { not roll.spells(order) })
+  }
+
+  words = rolls.map(roll => roll.word())
   Stall {
-    wrappers: @wrappers.filter(wrapper => wrapper != roll.wrapper),
-    fillings: @fillings.filter(filling => filling != roll.filling),
-    orders: @orders.filter(order => order != word),
+    wrappers: @wrappers.filter(wrapper => rolls.all(roll => roll.wrapper != wrapper)),
+    fillings: @fillings.filter(filling => rolls.all(roll => roll.filling != filling)),
+    orders: @orders.filter(order => not words.has(order)),
   }
 }
 
@@ -32,6 +42,10 @@ pub spec fn Stall.is_served_by(self, rolls: [Roll]) -> Bool {
 
 pub spec fn Stall.can_serve_everyone(self) -> Bool {
   any plan: [Roll] { @is_served_by(plan) }
+}
+
+pub spec fn Stall.can_finish(self, made: [Roll]) -> Bool {
+  any rest: [Roll] { @is_served_by(made + rest) }
 }
 
 // Returns every roll of this stock, whether or not it spells a word.
@@ -64,8 +78,8 @@ pub fn Stall.find_plan(self) -> List<Roll>? {
       }
     }
 
-    if @after(way).find_plan() is some(rest) {
-      proof plan_extends(self, way, rest)
+    if @after([way]).find_plan() is some(rest) {
+      proof plan_extends(self, [way], rest)
       return [way] + rest
     }
 
@@ -77,18 +91,42 @@ pub fn Stall.find_plan(self) -> List<Roll>? {
   none
 }
 
-// A roll, followed by a plan for what it leaves, is a plan.
-proof fn plan_extends(stall: Stall, roll: Roll, rest: [Roll]) {
-  require stall.has_stock_for(roll) and stall.after(roll).is_served_by(rest)
-  claim stall.is_served_by([roll] + rest)
+// Returns rolls that would serve everyone if they followed these, or none if no rolls would.
+pub fn Stall.plan_after(self, made: [Roll]) -> List<Roll>? {
+  proved require @can_make(made)
+  claim if result is some(rest) { @is_served_by(made + rest) }
+  claim (result is none) == not @can_finish(made)
+
+  if @after(made).find_plan() is some(rest) {
+    proof plan_extends(self, made, rest)
+    return rest
+  }
+
+  prove every rest: [Roll] { not @is_served_by(made + rest) } by {
+    if @is_served_by(made + rest) { plan_continues(self, made, rest) }
+  }
+
+  none
+}
+
+// Some rolls, followed by a plan for what they leave, are a plan.
+proof fn plan_extends(stall: Stall, made: [Roll], rest: [Roll]) {
+  require stall.can_make(made) and stall.after(made).is_served_by(rest)
+  claim stall.is_served_by(made + rest)
+}
+
+// Partway through a plan, the rest of it is a plan for what's left.
+proof fn plan_continues(stall: Stall, made: [Roll], rest: [Roll]) {
+  require stall.is_served_by(made + rest)
+  claim stall.after(made).is_served_by(rest)
 }
 
 // A plan's rolls can be made in any order, so a roll that leaves no plan is part of none.
 proof fn plans_avoid_dead_end(stall: Stall, roll: Roll, plan: [Roll]) {
-  require not stall.after(roll).can_serve_everyone()
+  require not stall.after([roll]).can_serve_everyone()
   claim not (stall.is_served_by(plan) and plan.has(roll))
 
   if stall.is_served_by(plan) and plan.find(roll) is some(at) {
-    prove stall.after(roll).is_served_by(plan[..at] + plan[at + 1..])
+    prove stall.after([roll]).is_served_by(plan[..at] + plan[at + 1..])
   }
 }

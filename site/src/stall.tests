@@ -6,11 +6,11 @@ expect forked_stall().ways_to_make("PATENT") == [rolled("P(AT)ENT"), rolled("PA(
 test "the search backs out of a roll that would starve a later customer" {
   plan = forked_stall().find_plan() else []
   expect plan == [rolled("PA(TEN)T"), rolled("P(OT)ENT"), rolled("C(HE)AT")]
-  expect forked_stall().after(rolled("P(AT)ENT")).find_plan() is none
+  expect forked_stall().after([rolled("P(AT)ENT")]).find_plan() is none
 }
 
 test "a roll that nobody ordered still uses up its ingredients" {
-  expect forked_stall().after(rolled("C(AT)AT")) == Stall {
+  expect forked_stall().after([rolled("C(AT)AT")]) == Stall {
     wrappers: read_words("PENT PAT"),
     fillings: read_words("TEN OT HE"),
     orders: read_words("PATENT POTENT CHEAT"),
