@@ -109,6 +109,11 @@ pub fn Stall.plan_after(self, made: [Roll]) -> List<Roll>? {
   none
 }
 
+// Returns the rolls that would satisfy one customer now, and leave another hungry later.
+pub fn Stall.traps(self) -> List<Roll> {
+  @orders.flat_map(order => @ways_to_make(order)).filter(way => @after([way]).find_plan() is none)
+}
+
 // Some rolls, followed by a plan for what they leave, are a plan.
 proof fn plan_extends(stall: Stall, made: [Roll], rest: [Roll]) {
   require stall.can_make(made) and stall.after(made).is_served_by(rest)
