@@ -1,0 +1,22 @@
+// The steps that a player takes, for the page's tests.
+import test_tabs { BrowserTab, css }
+import ./helpers { rolled }
+
+// Makes rolls such as "PA(TEN)T PO(IN)T".
+pub fn cook(tab: BrowserTab, rolls: Str) {
+  for text in rolls.words() {
+    roll = rolled(text)
+    tab.click("{roll.wrapper} chapati")
+    tab.click("{roll.filling} omelet")
+    tab.click("Open between {roll.front()} and {roll.back()}")
+    tab.click("Roll it")
+  }
+}
+
+pub fn said(tab: BrowserTab) -> Text { tab.texts(css(".say")).join("") }
+
+pub fn stock(tab: BrowserTab) -> Text {
+  wrappers = tab.texts(css(".chapati:not([disabled])")).join(" ")
+  fillings = tab.texts(css(".omelet:not([disabled])")).join(" ")
+  "{wrappers} / {fillings}"
+}

@@ -1,0 +1,91 @@
+.counter {
+  display: grid;
+  grid-template: "chapatis middle omelets" / 1fr 25rem 1fr;
+  gap: 0.75rem 1.5rem;
+  align-items: start;
+}
+
+.chapatis { grid-area: chapatis; --rim: #2f6fb5; }
+.omelets { grid-area: omelets; --rim: var(--leaf); }
+.middle { grid-area: middle; }
+
+h2 {
+  margin: 0 0 0.4rem;
+  color: var(--paper);
+  font-size: 1.15rem;
+  text-align: center;
+}
+
+h2 small {
+  color: #ecd2ac;
+  font: italic 0.9rem var(--font-sans);
+}
+
+.pile {
+  display: flex;
+  flex-wrap: wrap;
+  gap: 0.5rem;
+  place-content: center;
+  min-height: 17.5rem;
+  padding: 0.6rem;
+  border: 5px solid var(--rim);
+  border-radius: 2rem;
+  background: color-mix(in srgb, var(--rim) 42%, #14100c);
+  box-shadow: inset 0 4px 14px #0008, 0 6px 0 #0005;
+}
+
+.chapati, .omelet {
+  display: grid;
+  place-content: center;
+  width: 4.9rem;
+  padding: 0;
+  color: var(--ink);
+  font: 700 1.05rem var(--font-heading);
+  box-shadow: 0 3px 0 #a9722c, 0 6px 8px #0006;
+  transition: transform 0.15s, box-shadow 0.15s;
+}
+
+.chapati {
+  height: 4.6rem;
+  border-radius: 50% 48% 51% 47%;
+  background: var(--chapati-surface);
+}
+
+.omelet {
+  height: 3.6rem;
+  margin-block: 0.2rem;
+  border-radius: var(--omelet-shape);
+  background: var(--omelet-surface);
+}
+
+button:nth-child(3n) { rotate: 3deg; }
+button:nth-child(3n + 1) { rotate: -3deg; }
+button:enabled:hover { transform: translateY(-3px); }
+button:focus-visible { outline: 3px solid white; outline-offset: 4px; }
+
+button[aria-pressed="true"] {
+  box-shadow: 0 0 0 3px var(--tomato), 0 0 0 6px white;
+}
+
+button:disabled {
+  border: 2px dashed #fff4;
+  background: none;
+  box-shadow: none;
+  color: #fff9;
+  text-decoration: line-through;
+}
+
+@media (width < 64rem) {
+  .counter { grid-template: "chapatis omelets" "middle middle" / 1fr 1fr; column-gap: 0.5rem; align-items: stretch; }
+  .tray { display: grid; grid-template-rows: auto 1fr; }
+  .pile { min-height: 0; }
+}
+
+@media (width < 40rem) {
+  h2 { font-size: 0.95rem; }
+  h2 small { font-size: 0.8rem; }
+  .pile { gap: 0.4rem 0.2rem; padding: 0.5rem 0.15rem; border-width: 3px; border-radius: 1.25rem; }
+  .chapati, .omelet { width: 3.25rem; font-size: 0.8rem; }
+  .chapati { height: 3.1rem; }
+  .omelet { height: 2.75rem; }
+}

@@ -1,0 +1,117 @@
+.stove {
+  display: grid;
+  justify-items: center;
+  gap: 0.4rem;
+}
+
+.pan {
+  container-type: inline-size;
+  position: relative;
+  display: grid;
+  grid-template: 100% / 100%;
+  place-items: center;
+  width: min(100%, 25rem);
+  height: 14rem;
+  border: 7px solid #45403f;
+  border-radius: 50%;
+  background: repeating-radial-gradient(#fff0 0 14px, #ffffff08 15px 16px), radial-gradient(at 40% 30%, #3a3534, #171413 75%);
+  box-shadow: 0 6px 0 #0e0b0a, 0 13px 5px -1px #ff7a1ccc, 0 18px 30px #ff4d0099;
+  color: var(--ink);
+  font-family: var(--font-heading);
+  font-weight: 700;
+}
+
+.wrapper {
+  display: flex;
+  align-items: center;
+  justify-content: center;
+  width: 95%;
+  height: 92%;
+  border-radius: 50% 49% 51% 48%;
+  background: var(--chapati-surface);
+  font-size: 8.5cqw;
+  animation: land 0.25s ease-out;
+}
+
+.wrapper.undone > * { animation: shake 0.4s; }
+
+.gap {
+  display: grid;
+  flex: none;
+  place-content: center;
+  width: auto;
+  min-width: 9cqw;
+  height: 4.5rem;
+  padding: 0;
+  background: none;
+  color: inherit;
+  font: inherit;
+}
+
+.gap:focus-visible { outline: 3px solid var(--ink); outline-offset: -2px; }
+
+.slit {
+  width: 0.9rem;
+  height: 3rem;
+  border: 2px dashed var(--scorch);
+  border-radius: 50%;
+  transition: background 0.15s;
+}
+
+.gap:hover .slit, [aria-pressed="true"] .slit { border-style: solid; background: var(--egg); }
+
+.filling {
+  margin-inline: 0.1em;
+  padding: 0.3em;
+  border-radius: var(--omelet-shape);
+  background: var(--omelet-surface);
+  box-shadow: 0 2px 5px #5a330a88;
+  font-size: 8.5cqw;
+  line-height: 1.3;
+  animation: land 0.2s ease-out;
+}
+
+.filling.waiting { position: absolute; top: -0.25rem; rotate: -4deg; }
+
+.finished {
+  font-size: 9cqw;
+  animation: roll-up 0.6s cubic-bezier(0.3, 0.9, 0.4, 1.15);
+}
+
+.say {
+  display: grid;
+  align-items: center;
+  min-height: 3rem;
+  margin: 1rem 0 0;
+  color: var(--paper);
+  font-size: 1rem;
+  line-height: 1.35;
+  text-align: center;
+  text-wrap: balance;
+}
+
+.roll {
+  height: 3rem;
+  padding-inline: 3rem;
+  border: 0;
+  border-radius: 1.5rem;
+  background: var(--tomato);
+  box-shadow: 0 4px 0 #75190b;
+  color: white;
+  font: 700 1.3rem var(--font-heading);
+}
+
+.roll:active { translate: 0 3px; box-shadow: none; }
+.roll[aria-disabled="true"] { background: #0005; box-shadow: none; }
+
+@keyframes land { from { scale: 1.2; opacity: 0; } }
+@keyframes shake { 20%, 60% { translate: -6px; } 40%, 80% { translate: 6px; } }
+
+@keyframes roll-up {
+  from { transform: translateY(2.5rem) scaleY(2.6) rotateX(720deg); }
+}
+
+@media (width < 40rem) {
+  .pan { height: 10rem; }
+  .filling.waiting { top: -0.75rem; }
+}

@@ -1,0 +1,71 @@
+// The pan on its charcoal stove, where a wrapper is opened and rolled.
+import ../play { Outcome }
+import ../roll { Word }
+import ./rolled { Rolled }
+
+pub view Stove() {
+  <div class="stove">
+    <div class="pan">
+      if play.pan.wrapper is some(wrapper) {
+        <OpenWrapper key={wrapper} wrapper={wrapper}/>
+      } else if play.outcome is some(outcome) {
+        <div class="finished" aria-hidden="true"><Rolled roll={outcome.roll}/></div>
+      }
+      if play.pan.filling is some(filling) and play.pan.opening is none {
+        <span class="filling waiting">{filling}</span>
+      }
+    </div>
+    <p class="say" role="status">
+      if play.outcome is some(outcome) { {describe(outcome)} } else { {@next_step} }
+    </p>
+    // A disabled button would drop the keyboard's focus after every roll.
+    <button class="roll" aria-disabled={play.pan.roll() is none} on.click={play.roll_up()}>
+      "Roll it"
+    </button>
+  </div>
+}
+
+view OpenWrapper(wrapper: Word) {
+  <div class="wrapper" class.undone={play.outcome?.fate == :undone}>
+    for at in 0..wrapper.size {
+      if at > 0 { <Gap wrapper={wrapper} opening={at}/> }
+      <span class="letter">{wrapper[at..at + 1]}</span>
+    }
+  </div>
+}
+
+view Gap(wrapper: Word, opening: Int) {
+  live is_open = play.pan.opening == opening
+
+  <button
+    class="plain gap"
+    aria-label="Open between {wrapper[..opening]} and {wrapper[opening..]}"
+    aria-pressed={@is_open}
+    on.click={play.open_at(opening)}
+  >
+    if @is_open and play.pan.filling is some(filling) {
+      <span class="filling">{filling}</span>
+    } else {
+      <span class="slit"></span>
+    }
+  </button>
+}
+
+live next_step: Text = if play.pan.roll() is some(roll) {
+  "That spells {roll.word()}. Is it what someone wants?"
+} else if play.pan.wrapper is none {
+  "Read the orders, then pick a chapati."
+} else if play.pan.filling is none {
+  "Now pick an omelet to go inside."
+} else {
+  "Choose a gap between the letters to open the chapati."
+}
+
+fn describe(outcome: Outcome) -> Text {
+  word = outcome.roll.word()
+  match outcome.fate {
+    :served => "{word}! That’s an order served."
+    :wasted => "{word} is a word, but nobody’s waiting for it. The stork gets it."
+    :undone => "{word} isn’t on the stall’s list, so it comes undone. Nothing is lost."
+  }
+}
