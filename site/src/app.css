@@ -11,6 +11,14 @@ main {
   flex-direction: column;
 }
 
+.street {
+  position: relative;
+  display: flex;
+  flex: 1;
+  align-items: end;
+  padding: 1rem var(--margin) 0;
+}
+
 .worktop {
   position: relative;
   flex: 1;

@@ -1,13 +1,10 @@
-import ./menu
-import ./play
 import ./views/counter { Counter }
+import ./views/queue { Queue }
 
 view Page() {
   <div class="page dark">
     <main>
-      <ul>
-        for order in play.stall.orders { <li class="clue">{menu.clue_for(order)}</li> }
-      </ul>
+      <div class="street"><Queue/></div>
       <div class="worktop"><Counter/></div>
     </main>
   </div>

@@ -15,7 +15,7 @@ test "the page talks the cook through a first roll" {
   expect tab.texts(css(".wrapper .letter, .wrapper .filling")) == ["P", "A", "TEN", "T"]
   expect said(tab) == "That spells PATENT. Is it what someone wants?"
   tab.click("Roll it")
-  expect said(tab) == "PATENT! That’s an order served."
+  expect said(tab) == "PATENT! “Webale,” says Nakato."
   expect stock(tab) == "LESS POT / IN ION"
   expect tab.is_disabled("Roll it")
 }
@@ -48,4 +48,13 @@ test "changing the wrapper forgets where it was open, and picking twice puts a t
   tab.click("PAT chapati")
   tab.click("TEN omelet")
   expect tab.count(css(".tray [aria-pressed=true]")) == 0
+}
+
+test "every clue shows from the start, and a roll goes to whoever asked for it" {
+  tab = open_tab("/")
+  expect tab.texts(css(".clue"))
+    == ["An inventor’s protection (6)", "The huntress of the pride (7)", "A pencil’s sharp end (5)"]
+  cook(tab, "PO(IN)T")
+  expect tab.texts(css(".fed .name, .fed .meal")) == ["Amina", "POINT"]
+  expect tab.texts(css(".waiting .name")) == ["Nakato", "Okello"]
 }

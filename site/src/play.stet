@@ -1,14 +1,13 @@
 // The page's state, and everything that the player can do to it.
-import ./evening { Evening }
-import ./nights
+import ./game { Game, Serving }
 import ./pan { Pan }
 import ./roll { Roll, Word }
 
-pub type Fate = served | wasted | undone
-pub data Outcome { roll: Roll, fate: Fate }
+pub type Outcome = made(Serving) | undone(Roll)
 
-pub var evening = Evening.open(nights.stall_for(1)) else panic("every night can open")
-pub live stall = @evening.stall()
+pub var game = Game(1)
+pub live stall = @game.evening.stall()
+pub live customers = @game.customers()
 pub var pan = Pan()
 
 // What came of the latest roll, until the cook next touches the pan.
@@ -31,12 +30,10 @@ pub fn open_at(opening: Int) {
 
 pub fn roll_up() {
   roll = @pan.roll() else return
-  was_ordered = @stall.orders.has(roll.word())
-  if not @evening.make(roll) {
-    @outcome = Outcome { roll, fate: :undone }
-    return
+  if @game.make(roll) and @game.servings().last() is some(serving) {
+    @outcome = :made(serving)
+    @pan = Pan()
+  } else {
+    @outcome = :undone(roll)
   }
-
-  @outcome = Outcome { roll, fate: if was_ordered { :served } else { :wasted } }
-  @pan = Pan()
 }

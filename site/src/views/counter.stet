@@ -12,14 +12,14 @@ pub view Counter() {
   <div class="counter">
     <Tray
       kind={:chapati}
-      words={play.evening.start.wrappers}
+      words={play.game.evening.start.wrappers}
       left={play.stall.wrappers}
       picked={play.pan.wrapper}
       on.pick={play.pick_wrapper(value)}
     />
     <Tray
       kind={:omelet}
-      words={play.evening.start.fillings}
+      words={play.game.evening.start.fillings}
       left={play.stall.fillings}
       picked={play.pan.filling}
       on.pick={play.pick_filling(value)}

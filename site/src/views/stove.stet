@@ -8,8 +8,8 @@ pub view Stove() {
     <div class="pan">
       if play.pan.wrapper is some(wrapper) {
         <OpenWrapper key={wrapper} wrapper={wrapper}/>
-      } else if play.outcome is some(outcome) {
-        <div class="finished" aria-hidden="true"><Rolled roll={outcome.roll}/></div>
+      } else if play.outcome is some(:made(serving)) {
+        <div class="finished" aria-hidden="true"><Rolled roll={serving.roll}/></div>
       }
       if play.pan.filling is some(filling) and play.pan.opening is none {
         <span class="filling waiting">{filling}</span>
@@ -26,7 +26,7 @@ pub view Stove() {
 }
 
 view OpenWrapper(wrapper: Word) {
-  <div class="wrapper" class.undone={play.outcome?.fate == :undone}>
+  <div class="wrapper" class.undone={play.outcome is some(:undone(_))}>
     for at in 0..wrapper.size {
       if at > 0 { <Gap wrapper={wrapper} opening={at}/> }
       <span class="letter">{wrapper[at..at + 1]}</span>
@@ -62,10 +62,11 @@ live next_step: Text = if play.pan.roll() is some(roll) {
 }
 
 fn describe(outcome: Outcome) -> Text {
-  word = outcome.roll.word()
-  match outcome.fate {
-    :served => "{word}! That’s an order served."
-    :wasted => "{word} is a word, but nobody’s waiting for it. The stork gets it."
-    :undone => "{word} isn’t on the stall’s list, so it comes undone. Nothing is lost."
+  match outcome {
+    :made(serving) if serving.eater is some(eater) =>
+      "{serving.roll.word()}! “Webale,” says {eater.first_name}."
+    :made(serving) =>
+      "{serving.roll.word()} is a word, but nobody’s waiting for it. The stork gets it."
+    :undone(roll) => "{roll.word()} isn’t on the stall’s list, so it comes undone. Nothing is lost."
   }
 }

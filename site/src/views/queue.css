@@ -1,0 +1,107 @@
+.queue {
+  position: relative;
+  display: flex;
+  flex: 1;
+  justify-content: center;
+  gap: 0.5rem;
+  margin: 0;
+  padding: 0;
+  list-style: none;
+}
+
+.customer {
+  display: flex;
+  flex: 0 1 12.5rem;
+  flex-direction: column-reverse;
+  align-items: center;
+  gap: 0.6rem;
+  min-width: 0;
+  margin: 0;
+  animation: arrive 0.5s ease-out;
+}
+
+.person { position: relative; width: min(100%, clamp(6rem, 17vh, 10rem)); }
+.person :global(svg) { display: block; width: 100%; }
+.fed .person :global(svg) { transform-origin: bottom; animation: cheer 0.6s; }
+
+.name {
+  position: absolute;
+  z-index: 1;
+  bottom: -0.7rem;
+  left: 50%;
+  translate: -50%;
+  padding-inline: 0.5rem;
+  border-radius: 0.25rem;
+  background: var(--ink);
+  color: var(--paper);
+  font-size: 0.8rem;
+  font-weight: 700;
+}
+
+.bubble {
+  position: relative;
+  display: grid;
+  align-content: space-between;
+  justify-items: center;
+  gap: 0.2rem;
+  width: 100%;
+  min-height: 5.5rem;
+  padding: 0.6rem 0.4rem 0.4rem;
+  border-radius: 0.9rem;
+  background: var(--paper);
+  box-shadow: 0 4px 12px #0005;
+  color: var(--ink);
+  text-align: center;
+  transition: background 0.4s;
+}
+
+.bubble::after {
+  content: "";
+  position: absolute;
+  top: calc(100% - 1px);
+  left: calc(50% - 0.5rem);
+  width: 1rem;
+  height: 0.6rem;
+  background: inherit;
+  clip-path: polygon(0 0, 100% 0, 50% 100%);
+}
+
+.fed .bubble { background: #1c6644; color: #e5f7e6; }
+.hungry .bubble { background: #ffd3c7; }
+
+p { margin: 0; }
+.clue { font-size: 0.97rem; line-height: 1.25; text-wrap: balance; }
+.clue small { color: inherit; opacity: 0.8; }
+.meal { font-size: 0.9rem; animation: hand-over 0.5s ease-out; }
+
+@keyframes arrive { from { opacity: 0; } }
+@keyframes cheer { 30% { scale: 0.96 1.1; } 60% { scale: 1.03 0.96; } }
+@keyframes hand-over { from { translate: 0 6rem; scale: 1.5; opacity: 0; } }
+
+/* With no room for a row of people, each one sits beside their clue. */
+@media (width < 64rem) {
+  .queue {
+    display: grid;
+    grid-template-columns: repeat(auto-fit, minmax(19rem, 1fr));
+    gap: 0.3rem 1rem;
+    padding-bottom: 0.6rem;
+  }
+
+  .customer { flex-direction: row; gap: 0.5rem; }
+  .person { flex: none; width: 2.6rem; margin-inline: 0.2rem; }
+  .name { bottom: -0.2rem; padding-inline: 0.2rem; font-size: 0.62rem; line-height: 1.3; }
+
+  .bubble {
+    grid-template-columns: 1fr auto;
+    place-content: center;
+    place-items: center start;
+    min-height: 2.6rem;
+    padding: 0.2rem 0.4rem 0.2rem 0.6rem;
+    border-radius: 0.6rem;
+    text-align: left;
+  }
+
+  .bubble::after { top: calc(50% - 0.3rem); left: -0.7rem; rotate: 90deg; }
+  .clue { font-size: 0.87rem; line-height: 1.15; }
+  .meal { font-size: 0.8rem; animation-name: arrive; }
+}
