@@ -5,9 +5,10 @@
   min-height: 100dvh;
 }
 
-main {
+.scene {
+  position: relative;
   display: flex;
-  flex: 1;
+  min-height: min(100dvh - 24rem, 34rem);
   flex-direction: column;
 }
 
@@ -30,4 +31,10 @@ main {
     repeating-linear-gradient(179deg, #0000 0 7px, #0000000d 9px 12px, #0000 13px 23px),
     #4f2d18;
   box-shadow: 0 -4px 12px #0006;
+}
+
+@media (width < 64rem) {
+  .scene { min-height: 0; }
+  .street { padding-top: 0.6rem; }
+  .worktop { padding-top: 0.5rem; }
 }

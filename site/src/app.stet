@@ -1,11 +1,20 @@
+import ./play
 import ./views/counter { Counter }
+import ./views/masthead { Masthead }
 import ./views/queue { Queue }
+import ./views/skyline { Skyline }
+import ./views/stork { Stork }
 
 view Page() {
-  <div class="page dark">
-    <main>
-      <div class="street"><Queue/></div>
-      <div class="worktop"><Counter/></div>
-    </main>
-  </div>
+  <main class="page dark">
+    <div class="scene">
+      <Skyline/>
+      <Masthead/>
+      <div class="street">
+        <Queue/>
+        <Stork meals={play.game.servings().count(serving => serving.eater is none)}/>
+      </div>
+    </div>
+    <div class="worktop"><Counter/></div>
+  </main>
 }

@@ -35,6 +35,7 @@ test "a word that nobody ordered uses up its ingredients" {
   cook(tab, "PA(IN)T")
   expect said(tab) == "PAINT is a word, but nobody’s waiting for it. The stork gets it."
   expect stock(tab) == "LESS POT / ION TEN"
+  expect tab.attribute(css(".stork"), "aria-label") == "A marabou stork that has eaten 1 roll"
 }
 
 test "changing the wrapper forgets where it was open, and picking twice puts a thing back" {

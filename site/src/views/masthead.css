@@ -1,0 +1,47 @@
+header {
+  position: relative;
+  display: flex;
+  flex-wrap: wrap;
+  align-items: center;
+  justify-content: space-between;
+  gap: 0.5rem;
+  padding: 2.2rem var(--margin) 0;
+}
+
+/* This is the scalloped edge of the stall's awning. */
+header::before {
+  content: "";
+  position: absolute;
+  inset: 0 0 auto;
+  height: 1.6rem;
+  background: repeating-linear-gradient(90deg, var(--tomato) 0 3rem, var(--egg) 3rem 6rem);
+  mask: radial-gradient(1.55rem 1.2rem at 50% 0.35rem, black 96%, transparent) 0 0 / 3rem 100%;
+}
+
+h1 {
+  margin: 0;
+  padding: 0.4rem 0.9rem;
+  border: 3px solid var(--paper);
+  border-radius: 0.4rem;
+  rotate: -1.2deg;
+  background: var(--leaf);
+  box-shadow: 0 4px 0 #0006;
+  color: var(--paper);
+  font-size: clamp(1rem, 2.2vw, 1.45rem);
+}
+
+h1 b {
+  padding-inline: 0.4em;
+  border-radius: 0.6em;
+  background: var(--egg);
+  color: var(--ink);
+}
+
+.controls { display: flex; flex-wrap: wrap; align-items: center; justify-content: center; gap: 0.4rem; }
+.controls button { border: 1px solid #fff4; background: #ffffff14; color: var(--paper); }
+.controls button:hover { background: #fff3; }
+
+@media (width < 44rem) {
+  header { flex-direction: column; padding-top: 0.8rem; }
+  h1 { padding-block: 0.2rem; }
+}

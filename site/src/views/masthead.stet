@@ -1,0 +1,12 @@
+// The stall's painted sign, and the controls beside it.
+import ../nights
+import ../play
+
+pub view Masthead() {
+  <header>
+    <h1>"Roll " <b>"One Word"</b> " in Another"</h1>
+    <div class="controls">
+      <span class="night">{nights.weekday(play.game.night)}</span>
+    </div>
+  </header>
+}
