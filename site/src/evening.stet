@@ -65,6 +65,15 @@ pub fn Evening.first_fatal_roll(self) -> Int? {
   none
 }
 
+// Goes back to just before the first fatal roll, if there was one.
+pub fn Evening.take_back_mistake(edit self) {
+  claim @start.can_finish(@rolls)
+  claim @start == old @start
+    and @rolls == (old @rolls)[..(old self).first_fatal_roll() else old @rolls.size]
+
+  if @first_fatal_roll() is some(at) { @rolls.truncate(at) }
+}
+
 // The evening is over when no roll of what's left would serve anyone who's waiting.
 pub fn Evening.is_over(self) -> Bool {
   claim result == every roll: Roll {

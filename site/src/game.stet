@@ -9,13 +9,27 @@ pub data Customer { key order: Word, person: Person, meal: Roll? }
 // A roll that was made. If nobody was waiting for it, it has no eater, and goes to the stork.
 pub data Serving { roll: Roll, eater: Person? }
 
-pub type Game { pub readonly night: Night, pub readonly evening: Evening }
+pub type Game {
+  pub readonly night: Night,
+  pub readonly evening: Evening,
+  has_closed_early: Bool = false,
+}
 
 pub fn Game.new(night: Night) -> Game {
   Game { night, evening: Evening.open(nights.stall_for(night)) else panic("every night can open") }
 }
 
-pub fn Game.make(edit self, roll: Roll) -> Bool { @evening.make(roll) }
+pub fn Game.make(edit self, roll: Roll) -> Bool { not @is_closed() and @evening.make(roll) }
+
+pub fn Game.is_closed(self) -> Bool { @has_closed_early or @evening.is_over() }
+
+pub fn Game.close_early(edit self) { @has_closed_early = true }
+
+// Opens the stall again, at the last point from which everyone could be served.
+pub fn Game.take_back_mistake(edit self) {
+  @evening.take_back_mistake()
+  @has_closed_early = false
+}
 
 pub fn Game.customers(self) -> List<Customer> {
   var customers = List<Customer>()
