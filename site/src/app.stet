@@ -1,4 +1,5 @@
 import ./play
+import ./views/closing { Closing }
 import ./views/counter { Counter }
 import ./views/masthead { Masthead }
 import ./views/queue { Queue }
@@ -15,6 +16,8 @@ view Page() {
         <Stork meals={play.game.servings().count(serving => serving.eater is none)}/>
       </div>
     </div>
-    <div class="worktop"><Counter/></div>
+    <div class="worktop">
+      if play.is_reviewing { <Closing/> } else { <Counter/> }
+    </div>
   </main>
 }

@@ -8,6 +8,7 @@ pub type Outcome = made(Serving) | undone(Roll)
 pub var game = Game(1)
 pub live stall = @game.evening.stall()
 pub live customers = @game.customers()
+pub live is_reviewing = @game.is_closed() and not admire_roll.running
 pub var pan = Pan()
 
 // What came of the latest roll, until the cook next touches the pan.
@@ -33,7 +34,36 @@ pub fn roll_up() {
   if @game.make(roll) and @game.servings().last() is some(serving) {
     @outcome = :made(serving)
     @pan = Pan()
+    admire_roll()
   } else {
     @outcome = :undone(roll)
   }
+}
+
+// The review waits for this, so that the evening's last roll is seen too.
+action admire_roll() {
+  restart if running
+
+  await sleep(1.6s)
+}
+
+pub fn close_early() {
+  @game.close_early()
+  wipe_pan()
+}
+
+pub fn take_back_mistake() {
+  @game.take_back_mistake()
+  wipe_pan()
+}
+
+pub fn start_over() {
+  @game = Game(@game.night)
+  wipe_pan()
+}
+
+fn wipe_pan() {
+  admire_roll.stop()
+  @pan = Pan()
+  @outcome = none
 }

@@ -12,7 +12,13 @@ pub view Queue() {
 }
 
 view Place(customer: Customer) {
-  live mood: Mood = if customer.meal is not none { :fed } else { :waiting }
+  live mood: Mood = if customer.meal is not none {
+    :fed
+  } else if play.is_reviewing {
+    :hungry
+  } else {
+    :waiting
+  }
 
   <li class="customer {@mood.name}">
     <div class="person">

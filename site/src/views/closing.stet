@@ -1,0 +1,87 @@
+// The closing review, which takes the counter's place when the evening is over.
+import ../game { Serving }
+import ../play
+import ../review { Mistake }
+import ./rolled { Rolled }
+
+pub view Closing() {
+  live verdict = review.verdict(play.game)
+  live hungry = play.customers.count(customer => customer.meal is none)
+  live fatal_at: Int? = if @verdict is :spoiled(mistake) { mistake.at } else { none }
+
+  <section class="closing light" aria-label="Closing review" tabindex="-1" autofocus>
+    <div class="summary">
+      <h2>
+        if @hungry == 0 {
+          "Everyone ate!"
+        } else {
+          "{@hungry.with_noun("customer", "customers")} went hungry"
+        }
+      </h2>
+      <p class="verdict">
+        match @verdict {
+          :all_fed => "The stock stretched to the last customer. Webale nnyo, cook: thank you very much."
+          :closed_early => "No roll is to blame. When you closed, the stock could still serve everyone."
+          :spoiled(mistake) => "{blame(mistake)}"
+        }
+      </p>
+      if @verdict is :spoiled(mistake) { <p class="reason">{explain(mistake)}</p> }
+      <div class="row">
+        if @verdict != :all_fed {
+          <button class="primary" on.click={play.take_back_mistake()}>
+            if @fatal_at is some(at) { "Go back to before roll {at + 1}" } else { "Open up again" }
+          </button>
+        }
+        <button on.click={play.start_over()}>"Start over"</button>
+      </div>
+    </div>
+    <div>
+      <h3>"Your rolls"</h3>
+      if play.game.evening.rolls.is_empty() { <p>"The pan stayed empty."</p> }
+      <Servings servings={play.game.servings()} fatal_at={@fatal_at}/>
+      if @hungry > 0 {
+        <details>
+          <summary>"Show a way to serve everyone"</summary>
+          <Servings servings={review.solution(play.game)} fatal_at={none}/>
+        </details>
+      }
+    </div>
+  </section>
+}
+
+view Servings(servings: [Serving], fatal_at: Int?) {
+  <ol>
+    for at, serving in servings key at {
+      <li class.fatal={fatal_at == at}>
+        <span class="turn">{at + 1}</span>
+        <Rolled roll={serving.roll}/>
+        <span class="recipe">"{serving.roll.filling} in {serving.roll.wrapper}"</span>
+        <span class="eater">{serving.eater?.first_name else "The stork"}</span>
+      </li>
+    }
+  </ol>
+}
+
+fn blame(mistake: Mistake) -> Text {
+  roll = mistake.serving.roll
+  "Roll {mistake.at + 1}, {roll.filling} in {roll.wrapper}, was the first that made it impossible to serve everyone."
+}
+
+fn explain(mistake: Mistake) -> Text {
+  roll = mistake.serving.roll
+  var text = match mistake.serving.eater {
+    some(eater) =>
+      "{eater.first_name} did want {roll.word()}, but there was another way to roll it."
+    none => "Nobody was waiting for {roll.word()}."
+  }
+
+  if mistake.wrapper_was_for is some(person) {
+    text += " The {roll.wrapper} chapati could have fed {person.first_name}."
+  }
+
+  if mistake.filling_was_for is some(person) {
+    text += " The {roll.filling} omelet could have fed {person.first_name}."
+  }
+
+  text
+}
