@@ -1,4 +1,4 @@
-import test_tabs { css, open_tab }
+import test_tabs { css, open_tab, wait }
 import ./player { cook, said, stock }
 
 with test_tabs
@@ -58,4 +58,19 @@ test "every clue shows from the start, and a roll goes to whoever asked for it" 
   cook(tab, "PO(IN)T")
   expect tab.texts(css(".fed .name, .fed .meal")) == ["Amina", "POINT"]
   expect tab.texts(css(".waiting .name")) == ["Nakato", "Okello"]
+}
+
+test "hints give the ends and then the word, and come out of that customer's tip" {
+  tab = open_tab("/")
+  tab.click("Hint, Okello, for 500 shillings")
+  tab.click("Hint, Amina, for 500 shillings")
+  tab.click("Tell me, Amina, for 500 shillings")
+  expect tab.texts(css(".hint")) == ["", "L·····S", "POINT"]
+  expect tab.texts(css(".ask")) == ["Hint −500", "Tell me −500"]
+  expect tab.texts(css(".takings")) == ["USh 0"]
+  cook(tab, "L(ION)ESS")
+  expect tab.texts(css(".takings")) == ["USh 2,500"]
+  cook(tab, "PO(IN)T PA(TEN)T")
+  wait(2s)
+  expect tab.is_visible("You took USh 7,500 of a possible 9,000.")
 }

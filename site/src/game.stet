@@ -1,10 +1,9 @@
 // An evening as the player meets it, with a person behind each order.
+import ./customer { Customer, full_tip, price }
 import ./evening { Evening }
 import ./nights { Night }
 import ./people { Person, person_at }
 import ./roll { Roll, Word }
-
-pub data Customer { key order: Word, person: Person, meal: Roll? }
 
 // A roll that was made. If nobody was waiting for it, it has no eater, and goes to the stork.
 pub data Serving { roll: Roll, eater: Person? }
@@ -12,6 +11,8 @@ pub data Serving { roll: Roll, eater: Person? }
 pub type Game {
   pub readonly night: Night,
   pub readonly evening: Evening,
+  // An order is here once for each hint that its customer has given.
+  hinted: List<Word> = [],
   has_closed_early: Bool = false,
 }
 
@@ -20,6 +21,12 @@ pub fn Game.new(night: Night) -> Game {
 }
 
 pub fn Game.make(edit self, roll: Roll) -> Bool { not @is_closed() and @evening.make(roll) }
+
+pub fn Game.ask_for_hint(edit self, order: Word) {
+  if not @is_closed() and @customers().any(it => it.order == order and it.can_hint()) {
+    @hinted.push(order)
+  }
+}
 
 pub fn Game.is_closed(self) -> Bool { @has_closed_early or @evening.is_over() }
 
@@ -35,7 +42,8 @@ pub fn Game.customers(self) -> List<Customer> {
   var customers = List<Customer>()
   for place, order in @evening.start.orders {
     meal = @evening.rolls.first_where(roll => roll.word() == order)
-    customers.push(Customer { order, person: person_at(@night, place), meal })
+    hints = @hinted.count(word => word == order)
+    customers.push(Customer { order, person: person_at(@night, place), meal, hints })
   }
 
   customers
@@ -45,6 +53,10 @@ pub fn Game.servings(self) -> List<Serving> {
   customers = @customers()
   @evening.rolls.map(roll => Serving {
     roll,
-    eater: customers.first_where(customer => customer.meal == roll)?.person,
+    eater: customers.first_where(it => it.meal == roll)?.person,
   })
 }
+
+pub fn Game.takings(self) -> Int { @customers().sum(it => it.payment()) }
+
+pub fn Game.possible_takings(self) -> Int { @evening.start.orders.size * (price + full_tip) }

@@ -47,6 +47,8 @@ action admire_roll() {
   await sleep(1.6s)
 }
 
+pub fn ask_for_hint(order: Word) { @game.ask_for_hint(order) }
+
 pub fn close_early() {
   @game.close_early()
   wipe_pan()

@@ -26,6 +26,9 @@ pub view Closing() {
         }
       </p>
       if @verdict is :spoiled(mistake) { <p class="reason">{explain(mistake)}</p> }
+      <p class="total">
+        "You took USh {play.game.takings().with_commas()} of a possible {play.game.possible_takings().with_commas()}."
+      </p>
       <div class="row">
         if @verdict != :all_fed {
           <button class="primary" on.click={play.take_back_mistake()}>

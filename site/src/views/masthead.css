@@ -37,6 +37,7 @@ h1 b {
   color: var(--ink);
 }
 
+.takings { margin-right: 0.4rem; color: var(--egg); font: 700 1rem var(--font-heading); }
 .controls { display: flex; flex-wrap: wrap; align-items: center; justify-content: center; gap: 0.4rem; }
 .controls button { border: 1px solid #fff4; background: #ffffff14; color: var(--paper); }
 .controls button:hover { background: #fff3; }

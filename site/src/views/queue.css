@@ -73,6 +73,21 @@ p { margin: 0; }
 .clue { font-size: 0.97rem; line-height: 1.25; text-wrap: balance; }
 .clue small { color: inherit; opacity: 0.8; }
 .meal { font-size: 0.9rem; animation: hand-over 0.5s ease-out; }
+.help { display: flex; flex-wrap: wrap; align-items: center; justify-content: center; }
+.hint { font: 700 0.9rem ui-monospace, "DejaVu Sans Mono", monospace; letter-spacing: 0.08em; }
+.hint:not(:empty) { padding-inline: 0.3rem; }
+
+.ask {
+  width: auto;
+  padding: 0.2rem 0.55rem;
+  border-radius: 1rem;
+  background: #33200f14;
+  color: #6d4a22;
+  font-size: 0.75rem;
+}
+
+.ask:hover { background: var(--egg); }
+.ask:focus-visible { outline: 2px solid var(--ink); }
 
 @keyframes arrive { from { opacity: 0; } }
 @keyframes cheer { 30% { scale: 0.96 1.1; } 60% { scale: 1.03 0.96; } }

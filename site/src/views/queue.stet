@@ -1,5 +1,5 @@
 // Tonight's customers, each with a clue to their order.
-import ../game { Customer }
+import ../customer { Customer, hint_cost }
 import ../menu
 import ../play
 import ./portrait { Mood, Portrait }
@@ -29,7 +29,28 @@ view Place(customer: Customer) {
       <p class="clue">
         {menu.clue_for(customer.order)} " " <small>"({customer.order.size})"</small>
       </p>
-      if customer.meal is some(meal) { <p class="meal"><Rolled roll={meal}/></p> }
+      if customer.meal is some(meal) {
+        <p class="meal"><Rolled roll={meal}/></p>
+      } else {
+        <Hint customer={customer}/>
+      }
     </div>
   </li>
+}
+
+view Hint(customer: Customer) {
+  live offer = if customer.hints == 0 { "Hint" } else { "Tell me" }
+
+  <div class="help">
+    <span class="hint" aria-live="polite">{customer.hint() else ""}</span>
+    if customer.can_hint() and not play.game.is_closed() {
+      <button
+        class="plain ask"
+        aria-label="{@offer}, {customer.person.first_name}, for {hint_cost} shillings"
+        on.click={play.ask_for_hint(customer.order)}
+      >
+        "{@offer} −{hint_cost}"
+      </button>
+    }
+  </div>
 }
