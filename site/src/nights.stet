@@ -1,13 +1,24 @@
 // The stall that opens on each night.
+import ./crowd { tray }
 import ./menu { read_words }
 import ./roll { Roll }
 import ./stall { Stall }
 
-pub type Night = Int where 1 <= it <= 7
+pub const weeks = 52
 
-const weekdays: List<Text> = [
-  "Monday", "Tuesday", "Wednesday", "Thursday", "Friday", "Saturday", "Sunday",
-]
+// Nights are numbered from the first Monday.
+pub type Night = Int where 1 <= it <= weeks * 7
+
+// The first week is written by hand. These columns shape the weeks after it.
+pub table Weekday | title: Str  | customers: Int | forks: Int {
+  monday          | "Monday"    | 4              | 1
+  tuesday         | "Tuesday"   | 5              | 1
+  wednesday       | "Wednesday" | 5              | 2
+  thursday        | "Thursday"  | 6              | 2
+  friday          | "Friday"    | 7              | 2
+  saturday        | "Saturday"  | 7              | 3
+  sunday          | "Sunday"    | 8              | 3
+}
 
 data Script { rolls: Text, spare_wrappers: Text = "", spare_fillings: Text = "" }
 
@@ -41,16 +52,19 @@ const first_week: List<Script> = [
   },
 ]
 
-pub fn weekday(night: Night) -> Text { weekdays[(night - 1) % 7] }
+pub fn weekday(night: Night) -> Weekday { Weekday.all[(night - 1) % 7] }
 
 pub fn stall_for(night: Night) -> Stall {
-  script = first_week[night - 1]
-  rolls = script.rolls.words().list().map(text => Roll.parse(text) else panic("that isn't a roll"))
+  if first_week.get(night - 1) is some(script) { return script.stall() }
+  day = weekday(night)
+  crowd.invent(seed: night, customers: day.customers, forks: day.forks)
+}
 
-  // The trays are in alphabetical order, which says nothing about what goes with what.
+fn Script.stall(self) -> Stall {
+  rolls = @rolls.words().list().map(text => Roll.parse(text) else panic("that isn't a roll"))
   Stall {
-    wrappers: (rolls.map(roll => roll.wrapper) + read_words(script.spare_wrappers)).sorted(),
-    fillings: (rolls.map(roll => roll.filling) + read_words(script.spare_fillings)).sorted(),
+    wrappers: tray(rolls.map(roll => roll.wrapper) + read_words(@spare_wrappers)),
+    fillings: tray(rolls.map(roll => roll.filling) + read_words(@spare_fillings)),
     orders: rolls.map(roll => roll.word()),
   }
 }
