@@ -74,3 +74,37 @@ test "hints give the ends and then the word, and come out of that customer's tip
   wait(2s)
   expect tab.is_visible("You took USh 7,500 of a possible 9,000.")
 }
+
+test "a reload keeps the rolls, the hints and a closed stall" {
+  tab = open_tab("/")
+  cook(tab, "PA(TEN)T")
+  tab.reload()
+  expect stock(tab) == "LESS POT / IN ION"
+  tab.click("Hint, Okello, for 500 shillings")
+  tab.reload()
+  expect tab.texts(css(".hint")) == ["L·····S", ""]
+  tab.click("Close early")
+  tab.reload()
+  expect tab.is_visible("2 customers went hungry")
+}
+
+test "two tabs can't both use one ingredient" {
+  first = open_tab("/")
+  second = open_tab("/")
+  second.click("POT chapati")
+  second.click("TEN omelet")
+  second.click("Open between PO and T")
+  cook(first, "PA(TEN)T")
+  expect stock(second) == "LESS POT / IN ION" and second.is_disabled("Roll it")
+  cook(second, "PO(IN)T")
+  expect stock(first) == "LESS / ION"
+}
+
+test "the stall stays open if its save is nonsense, or storage is full" {
+  tab = open_tab("/")
+  tab.store(:local, "ledger", `{"last_night": -3}`)
+  tab.reload()
+  tab.set_storage_full(true)
+  cook(tab, "PA(TEN)T PO(IN)T")
+  expect stock(tab) == "LESS / ION"
+}

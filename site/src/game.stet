@@ -1,4 +1,5 @@
 // An evening as the player meets it, with a person behind each order.
+import json { Json }
 import ./customer { Customer, full_tip, price }
 import ./evening { Evening }
 import ./nights { Night }
@@ -7,6 +8,10 @@ import ./roll { Roll, Word }
 
 // A roll that was made. If nobody was waiting for it, it has no eater, and goes to the stork.
 pub data Serving { roll: Roll, eater: Person? }
+
+// All that the player has done, which is enough to rebuild a game.
+pub data Moves { rolls: List<Roll> = [], hinted: List<Word> = [], has_closed_early: Bool = false }
+pub Moves is Json
 
 pub type Game {
   pub readonly night: Night,
@@ -18,6 +23,19 @@ pub type Game {
 
 pub fn Game.new(night: Night) -> Game {
   Game { night, evening: Evening.open(nights.stall_for(night)) else panic("every night can open") }
+}
+
+// Saved moves are played again through the rules, so those of a stale or edited save are dropped.
+pub fn Game.resume(night: Night, moves: Moves) -> Game {
+  var game = Game(night)
+  for order in moves.hinted { game.ask_for_hint(order) }
+  for roll in moves.rolls { _ = game.make(roll) }
+  if moves.has_closed_early { game.close_early() }
+  game
+}
+
+pub fn Game.moves(self) -> Moves {
+  Moves { rolls: @evening.rolls, hinted: @hinted, has_closed_early: @has_closed_early }
 }
 
 pub fn Game.make(edit self, roll: Roll) -> Bool { not @is_closed() and @evening.make(roll) }
@@ -56,6 +74,8 @@ pub fn Game.servings(self) -> List<Serving> {
     eater: customers.first_where(it => it.meal == roll)?.person,
   })
 }
+
+pub fn Game.has_fed_everyone(self) -> Bool { @evening.stall().orders.is_empty() }
 
 pub fn Game.takings(self) -> Int { @customers().sum(it => it.payment()) }
 

@@ -1,11 +1,16 @@
 // The page's state, and everything that the player can do to it.
+import storage
 import ./game { Game, Serving }
+import ./ledger { Ledger }
+import ./nights { Night }
 import ./pan { Pan }
 import ./roll { Roll, Word }
 
 pub type Outcome = made(Serving) | undone(Roll)
 
-pub var game = Game(1)
+live saved = storage.slot("ledger", Ledger(), on.outside_change: follow_other_tab())
+
+pub var game = saved_game(@saved.value.last_night)
 pub live stall = @game.evening.stall()
 pub live customers = @game.customers()
 pub live is_reviewing = @game.is_closed() and not admire_roll.running
@@ -34,6 +39,7 @@ pub fn roll_up() {
   if @game.make(roll) and @game.servings().last() is some(serving) {
     @outcome = :made(serving)
     @pan = Pan()
+    save()
     admire_roll()
   } else {
     @outcome = :undone(roll)
@@ -47,20 +53,26 @@ action admire_roll() {
   await sleep(1.6s)
 }
 
-pub fn ask_for_hint(order: Word) { @game.ask_for_hint(order) }
+pub fn ask_for_hint(order: Word) {
+  @game.ask_for_hint(order)
+  save()
+}
 
 pub fn close_early() {
   @game.close_early()
+  save()
   wipe_pan()
 }
 
 pub fn take_back_mistake() {
   @game.take_back_mistake()
+  save()
   wipe_pan()
 }
 
 pub fn start_over() {
   @game = Game(@game.night)
+  save()
   wipe_pan()
 }
 
@@ -68,4 +80,17 @@ fn wipe_pan() {
   admire_roll.stop()
   @pan = Pan()
   @outcome = none
+}
+
+fn saved_game(night: Night) -> Game { Game.resume(night, @saved.value.moves(night)) }
+
+fn save() {
+  latest = @game
+  @saved.change(it => it.record(latest))
+}
+
+fn follow_other_tab() {
+  if @saved.value.moves(@game.night) == @game.moves() { return }
+  @game = saved_game(@game.night)
+  wipe_pan()
 }

@@ -15,7 +15,7 @@ pub data Mistake {
 
 pub fn verdict(game: Game) -> Verdict {
   if game.evening.first_fatal_roll() is some(at) { return :spoiled(explain(game, at)) }
-  if game.evening.stall().orders.is_empty() { :all_fed } else { :closed_early }
+  if game.has_fed_everyone() { :all_fed } else { :closed_early }
 }
 
 // Returns the customers as they could have been served, keeping the rolls before any mistake.

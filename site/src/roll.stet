@@ -1,10 +1,12 @@
 // What a roll is, and which word it spells.
+import json { Json }
 
 // Words are spelled in capitals, so each byte is one letter.
 pub type Word = Text where it.size > 0 and it.bytes.all(letter => letter is 'A'..='Z')
 
 // `opening` counts the wrapper's letters that come before the filling.
 pub data Roll { wrapper: Word, filling: Word, opening: Int } where 1 <= opening < wrapper.size
+pub Roll is Json
 
 pub fn Roll.front(self) -> Str { @wrapper[..@opening] }
 
