@@ -21,12 +21,10 @@ pub fn Ledger.best(self, night: Night) -> Int? {
   entry.best
 }
 
-pub fn Ledger.visit(edit self, night: Night) { @last_night = night }
-
 pub fn Ledger.record(edit self, game: Game) {
   var best = @best(game.night)
   if game.has_fed_everyone() { best = max(best else 0, game.takings()) }
   @entries.retain(entry => entry.night != game.night)
   @entries.push(Entry { night: game.night, moves: game.moves(), best })
-  @visit(game.night)
+  @last_night = game.night
 }

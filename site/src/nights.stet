@@ -52,6 +52,8 @@ const first_week: List<Script> = [
   },
 ]
 
+pub fn week(night: Night) -> Int { (night - 1) / 7 + 1 }
+
 pub fn weekday(night: Night) -> Weekday { Weekday.all[(night - 1) % 7] }
 
 pub fn stall_for(night: Night) -> Stall {

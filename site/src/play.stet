@@ -1,4 +1,5 @@
 // The page's state, and everything that the player can do to it.
+import router
 import storage
 import ./game { Game, Serving }
 import ./ledger { Ledger }
@@ -10,7 +11,8 @@ pub type Outcome = made(Serving) | undone(Roll)
 
 live saved = storage.slot("ledger", Ledger(), on.outside_change: follow_other_tab())
 
-pub var game = saved_game(@saved.value.last_night)
+pub live ledger = @saved.value
+pub var game = saved_game(linked_night() else @ledger.last_night)
 pub live stall = @game.evening.stall()
 pub live customers = @game.customers()
 pub live is_reviewing = @game.is_closed() and not admire_roll.running
@@ -76,13 +78,22 @@ pub fn start_over() {
   wipe_pan()
 }
 
+pub fn go_to(night: Night) {
+  @game = saved_game(night)
+  save()
+  wipe_pan()
+  router.replace("?night={night}")
+}
+
+fn linked_night() -> Night? { Night.of(try (try router.query("night")).to_int()) }
+
 fn wipe_pan() {
   admire_roll.stop()
   @pan = Pan()
   @outcome = none
 }
 
-fn saved_game(night: Night) -> Game { Game.resume(night, @saved.value.moves(night)) }
+fn saved_game(night: Night) -> Game { Game.resume(night, @ledger.moves(night)) }
 
 fn save() {
   latest = @game
@@ -90,7 +101,7 @@ fn save() {
 }
 
 fn follow_other_tab() {
-  if @saved.value.moves(@game.night) == @game.moves() { return }
+  if @ledger.moves(@game.night) == @game.moves() { return }
   @game = saved_game(@game.night)
   wipe_pan()
 }

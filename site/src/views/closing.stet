@@ -1,5 +1,6 @@
 // The closing review, which takes the counter's place when the evening is over.
 import ../game { Serving }
+import ../nights { Night }
 import ../play
 import ../review { Mistake }
 import ./rolled { Rolled }
@@ -33,6 +34,10 @@ pub view Closing() {
         if @verdict != :all_fed {
           <button class="primary" on.click={play.take_back_mistake()}>
             if @fatal_at is some(at) { "Go back to before roll {at + 1}" } else { "Open up again" }
+          </button>
+        } else if Night.of(play.game.night + 1) is some(next) {
+          <button class="primary" on.click={play.go_to(next)}>
+            "Open on {nights.weekday(next).title}"
           </button>
         }
         <button on.click={play.start_over()}>"Start over"</button>

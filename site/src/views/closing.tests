@@ -52,3 +52,26 @@ test "closing early blames no roll, and the stall can open again or start over" 
   expect stock(tab) == "LESS PAT POT / IN ION TEN"
   expect said(tab) == "Read the orders, then pick a chapati."
 }
+
+test "the right word, rolled the wrong way, is only named at closing time" {
+  tab = open_tab("/?night=2")
+  cook(tab, "L(AT)ENT HE(ATE)R")
+  wait(2s)
+  expect said(tab) == "HEATER! “Webale,” says Mugisha."
+  cook(tab, "P(ITCH)ER")
+  wait(2s)
+  expect tab.texts(css(".closing h2, .verdict, .reason")) == [
+    "1 customer went hungry",
+    "Roll 2, ATE in HER, was the first that made it impossible to serve everyone.",
+    "Mugisha did want HEATER, but there was another way to roll it. The ATE omelet could have fed Akello.",
+  ]
+  expect tab.texts(css(".fatal .recipe")) == ["ATE in HER"]
+}
+
+test "a word that's rolled twice feeds its customer once, and then the stork" {
+  tab = open_tab("/?night=5")
+  cook(tab, "D(ON)ATE DON(AT)E")
+  tab.click("Close early")
+  expect tab.texts(css(".eater")) == ["Namuli", "The stork"]
+  expect tab.texts(css(".fatal .recipe, .takings")) == ["USh 3,000", "AT in DONE"]
+}

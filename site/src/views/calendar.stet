@@ -1,0 +1,58 @@
+// The dialog for choosing a night, a week at a time.
+import icons { Icon }
+import widgets/dialog
+import ../nights { Night }
+import ../play
+
+pub view Calendar(on.close) {
+  var week = nights.week(play.game.night)
+
+  <dialog.Dialog aria-label="Choose a night" on.close={on.close()}>
+    <div class="week">
+      <button
+        class="icon"
+        aria-label="Previous week"
+        aria-disabled={@week == 1}
+        on.click={@week = max(@week - 1, 1)}
+      >
+        <Icon name={icons.chevron_left}/>
+      </button>
+      <h2>"Week {@week}"</h2>
+      <button
+        class="icon"
+        aria-label="Next week"
+        aria-disabled={@week == nights.weeks}
+        on.click={@week = min(@week + 1, nights.weeks)}
+      >
+        <Icon name={icons.chevron_right}/>
+      </button>
+    </div>
+    <div class="days">
+      for night in @week * 7 - 6..=@week * 7 {
+        <button
+          class="day"
+          aria-current={night == play.game.night}
+          autofocus={night == play.game.night}
+          on.click={
+            play.go_to(night)
+            on.close()
+          }
+        >
+          <b>{nights.weekday(night).title}</b>
+          <Standing night={night}/>
+        </button>
+      }
+    </div>
+    <footer><button on.click={on.close()}>"Back to the stall"</button></footer>
+  </dialog.Dialog>
+}
+
+view Standing(night: Night) {
+  if play.ledger.best(night) is some(best) {
+    <span class="standing success">"Everyone ate · USh {best.with_commas()}"</span>
+  } else if play.ledger.moves(night).rolls.is_empty() {
+    <span class="standing muted">"Fresh stock"</span>
+  } else {
+    <span class="standing warning">"Started"</span>
+  }
+}

@@ -1,0 +1,34 @@
+import test_tabs { css, open_tab, wait }
+import ../player { cook, stock }
+
+with test_tabs
+
+test "a good night leads to the next, and the calendar shows where each stands" {
+  tab = open_tab("/")
+  cook(tab, "PO(IN)T PA(TEN)T L(ION)ESS")
+  wait(2s)
+  tab.click("Open on Tuesday")
+  expect stock(tab) == "HER LENT MANE PER / AT ATE EAT ITCH"
+  cook(tab, "L(AT)ENT")
+  tab.click("Tuesday, week 1")
+  expect tab.texts(css(".standing"))[..3] == ["Everyone ate · USh 9,000", "Started", "Fresh stock"]
+  tab.click(css(".day b", text: "Monday"))
+  expect tab.is_visible("Everyone ate!")
+}
+
+test "changing the night empties the pan, and is kept in the address and for the next visit" {
+  tab = open_tab("/")
+  tab.click("PAT chapati")
+  tab.click("Monday, week 1")
+  tab.click("Next week")
+  tab.click(css(".day b", text: "Sunday"))
+  expect tab.count(css(".pan .letter")) == 0 and tab.count(css(".customer")) == 8
+  expect tab.address() == "/?night=14"
+  tab.visit("/")
+  expect tab.is_visible("Sunday, week 2")
+}
+
+test "a link to a night that doesn't exist opens the first" {
+  tab = open_tab(each("/?night=0", "/?night=365", "/?night=soon"))
+  expect tab.is_visible("Monday, week 1")
+}
