@@ -1,3 +1,4 @@
+import ./keys
 import ./play
 import ./views/closing { Closing }
 import ./views/counter { Counter }
@@ -7,7 +8,7 @@ import ./views/skyline { Skyline }
 import ./views/stork { Stork }
 
 view Page() {
-  <main class="page dark">
+  <main class="page dark" on.keydown={keys.press(event)}>
     <div class="scene">
       <Skyline/>
       <Masthead/>

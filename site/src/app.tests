@@ -108,3 +108,28 @@ test "the stall stays open if its save is nonsense, or storage is full" {
   cook(tab, "PA(TEN)T PO(IN)T")
   expect stock(tab) == "LESS / ION"
 }
+
+test "the arrows move the filling but never out of the wrapper, R rolls, and Escape puts back" {
+  tab = open_tab("/")
+  tab.press("r")
+  tab.click("PAT chapati")
+  tab.click("TEN omelet")
+  for _ in 0..3 { tab.press("left") }
+  expect said(tab).contains("PTENAT")
+  for _ in 0..3 { tab.press("right") }
+  tab.press("r")
+  tab.press("r")
+  expect stock(tab) == "LESS POT / IN ION" and tab.texts(css(".meal")) == ["PATENT"]
+  tab.click("POT chapati")
+  tab.press("escape")
+  expect said(tab) == "Read the orders, then pick a chapati."
+}
+
+test "reading the rules leaves the pan as it was" {
+  tab = open_tab("/")
+  tab.click("PAT chapati")
+  tab.click("How to play")
+  expect tab.has_text(css("dialog"), "Each ingredient is used once.")
+  tab.press("escape")
+  expect tab.count(css("dialog")) == 0 and said(tab) == "Now pick an omelet to go inside."
+}

@@ -36,6 +36,9 @@ pub fn open_at(opening: Int) {
   @outcome = none
 }
 
+// A wrapper that's still shut opens at its first gap.
+pub fn move_opening(step: Int) { open_at(@pan.opening.map(opening => opening + step) else 1) }
+
 pub fn roll_up() {
   roll = @pan.roll() else return
   if @game.make(roll) and @game.servings().last() is some(serving) {
@@ -87,7 +90,7 @@ pub fn go_to(night: Night) {
 
 fn linked_night() -> Night? { Night.of(try (try router.query("night")).to_int()) }
 
-fn wipe_pan() {
+pub fn wipe_pan() {
   admire_roll.stop()
   @pan = Pan()
   @outcome = none

@@ -1,11 +1,14 @@
 // The stall's painted sign, and the controls beside it.
 import icons { Icon }
+import widgets/tooltips
 import ../nights
 import ../play
 import ./calendar { Calendar }
+import ./help { Help }
 
 pub view Masthead() {
   var shows_calendar = false
+  var shows_help = false
   live night = play.game.night
 
   <header>
@@ -17,7 +20,17 @@ pub view Masthead() {
         "{nights.weekday(@night).title}, week {nights.week(@night)}"
       </button>
       <button disabled={play.game.is_closed()} on.click={play.close_early()}>"Close early"</button>
+      <button
+        class="icon"
+        aria-label="How to play"
+        data-tip="How to play"
+        on.click={@shows_help = true}
+      >
+        <Icon name={icons.circle_question_mark}/>
+      </button>
     </div>
   </header>
+  <tooltips.Tooltips/>
+  if @shows_help { <Help on.close={@shows_help = false}/> }
   if @shows_calendar { <Calendar on.close={@shows_calendar = false}/> }
 }

@@ -1,15 +1,20 @@
 // The pan on its charcoal stove, where a wrapper is opened and rolled.
 import ../play { Outcome }
 import ../roll { Word }
+import ./help { Example }
 import ./rolled { Rolled }
 
 pub view Stove() {
+  live is_first_roll = play.game.night == 1 and play.game.evening.rolls.is_empty()
+
   <div class="stove">
     <div class="pan">
       if play.pan.wrapper is some(wrapper) {
         <OpenWrapper key={wrapper} wrapper={wrapper}/>
       } else if play.outcome is some(:made(serving)) {
         <div class="finished" aria-hidden="true"><Rolled roll={serving.roll}/></div>
+      } else if @is_first_roll and play.pan.filling is none {
+        <Example/>
       }
       if play.pan.filling is some(filling) and play.pan.opening is none {
         <span class="filling waiting">{filling}</span>

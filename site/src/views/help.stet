@@ -1,0 +1,39 @@
+import widgets/dialog
+import widgets/shortcuts
+import ../keys
+import ../roll { Roll }
+import ./rolled { Rolled }
+
+const patent = Roll { wrapper: "PAT", filling: "TEN", opening: 2 }
+
+pub view Help(on.close) {
+  <dialog.Dialog aria-label="How to play" on.close={on.close()}>
+    <h2 tabindex="-1" autofocus>"How to play"</h2>
+    <p>"In Kampala, an omelet rolled in a chapati is a rolex. At this stall, both are words."</p>
+    <Example/>
+    <ul>
+      <li>
+        "Pick a chapati and an omelet, and choose a gap between the chapati’s letters. Serve the customers in any order."
+      </li>
+      <li>
+        "Each ingredient is used once. A word that nobody’s waiting for goes to the stork, but a roll that’s not on the stall’s list just comes undone."
+      </li>
+      <li>
+        "Some orders can be rolled two ways, and one way may take what another customer needs."
+      </li>
+      <li>
+        "The stock can always serve everyone. If it stops being able to, the closing review names the roll that did it."
+      </li>
+      <li>"A hint comes out of that customer’s tip."</li>
+    </ul>
+    <div class="wide-only"><shortcuts.Sheet commands={keys.commands}/></div>
+    <footer><button class="primary" on.click={on.close()}>"Back to the stall"</button></footer>
+  </dialog.Dialog>
+}
+
+pub view Example() {
+  <p class="example">
+    <span><b class="inner">{patent.filling}</b> " inside " <b>{patent.wrapper}</b> " makes"</span>
+    <span class="result"><Rolled roll={patent}/></span>
+  </p>
+}
