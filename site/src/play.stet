@@ -22,11 +22,13 @@ pub var pan = Pan()
 pub var outcome: Outcome? = none
 
 pub fn pick_wrapper(word: Word) {
+  if @game.is_closed() { return }
   @pan.pick_wrapper(word)
   @outcome = none
 }
 
 pub fn pick_filling(word: Word) {
+  if @game.is_closed() { return }
   @pan.pick_filling(word)
   @outcome = none
 }

@@ -75,3 +75,11 @@ test "a word that's rolled twice feeds its customer once, and then the stork" {
   expect tab.texts(css(".eater")) == ["Namuli", "The stork"]
   expect tab.texts(css(".fatal .recipe, .takings")) == ["USh 3,000", "AT in DONE"]
 }
+
+test "leftovers can't be picked between the last roll and the review" {
+  tab = open_tab("/?night=3")
+  cook(tab, "SHE(ARE)D RES(OR)T T(IT)AN VER(IF)Y DR(EAR)Y")
+  tab.click("ME chapati")
+  tab.click("ROD omelet")
+  expect said(tab).starts_with("DREARY!") and tab.is_disabled("Roll it")
+}
