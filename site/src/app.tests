@@ -133,3 +133,11 @@ test "reading the rules leaves the pan as it was" {
   tab.press("escape")
   expect tab.count(css("dialog")) == 0 and said(tab) == "Now pick an omelet to go inside."
 }
+
+test "the sound stays off once it's turned off" {
+  tab = open_tab("/")
+  expect tab.attribute("Sound", "aria-pressed") == "true"
+  tab.click("Sound")
+  tab.reload()
+  expect tab.attribute("Sound", "aria-pressed") == "false"
+}

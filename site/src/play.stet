@@ -6,6 +6,7 @@ import ./ledger { Ledger }
 import ./nights { Night }
 import ./pan { Pan }
 import ./roll { Roll, Word }
+import ./sound
 
 pub type Outcome = made(Serving) | undone(Roll)
 
@@ -47,10 +48,16 @@ pub fn roll_up() {
     @outcome = :made(serving)
     @pan = Pan()
     save()
+    sound.play(tune_for(serving))
     admire_roll()
   } else {
     @outcome = :undone(roll)
+    sound.play(:undone)
   }
+}
+
+fn tune_for(serving: Serving) -> sound.Tune {
+  if @game.has_fed_everyone() { :feast } else if serving.eater is none { :wasted } else { :served }
 }
 
 // The review waits for this, so that the evening's last roll is seen too.

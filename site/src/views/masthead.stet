@@ -3,6 +3,7 @@ import icons { Icon }
 import widgets/tooltips
 import ../nights
 import ../play
+import ../sound
 import ./calendar { Calendar }
 import ./help { Help }
 
@@ -20,6 +21,15 @@ pub view Masthead() {
         "{nights.weekday(@night).title}, week {nights.week(@night)}"
       </button>
       <button disabled={play.game.is_closed()} on.click={play.close_early()}>"Close early"</button>
+      <button
+        class="icon"
+        aria-label="Sound"
+        data-tip="Sound"
+        aria-pressed={sound.is_on}
+        on.click={sound.toggle()}
+      >
+        <Icon name={if sound.is_on { icons.volume_2 } else { icons.volume_x }}/>
+      </button>
       <button
         class="icon"
         aria-label="How to play"
