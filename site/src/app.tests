@@ -141,3 +141,18 @@ test "the sound stays off once it's turned off" {
   tab.reload()
   expect tab.attribute("Sound", "aria-pressed") == "false"
 }
+
+test "the busiest night fits a phone's width, while cooking and in the review" {
+  set_time_limit(120s)
+  tab = open_tab("/?night=7")
+  tab.resize(340, 700)
+  cook(tab, "SH(ALL)OW")
+  expect not tab.overflows_horizontally(css("html"))
+  tab.click("Close early")
+  expect not tab.overflows_horizontally(css("html"))
+}
+
+test "random play never breaks the page" {
+  set_time_limit(120s)
+  open_tab(each("/", "/?night=7", "/?night=364")).run_random_steps(60)
+}

@@ -95,6 +95,7 @@ pub fn go_to(night: Night) {
   save()
   wipe_pan()
   router.replace("?night={night}")
+  Window.scroll_to("top")
 }
 
 fn linked_night() -> Night? { Night.of(try (try router.query("night")).to_int()) }

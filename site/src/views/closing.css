@@ -19,7 +19,7 @@ h2 { margin: 0; font-size: 1.6rem; }
 h3 { margin: 0 0 0.4rem; }
 p { margin: 0; }
 .verdict:has(+ .reason) { color: #a52a16; font-weight: 700; }
-button { min-height: 2.75rem; padding-inline: 1rem; font-size: 1rem; }
+button { align-items: center; min-height: 2.75rem; padding-inline: 1rem; font-size: 1rem; }
 button.primary { background: var(--tomato); color: white; }
 ol { margin: 0; padding: 0; list-style: none; }
 details { margin-top: 0.75rem; }

@@ -26,7 +26,7 @@ h2 small {
   flex-wrap: wrap;
   gap: 0.5rem;
   place-content: center;
-  min-height: 17.5rem;
+  min-height: clamp(14rem, 100dvh - 27rem, 18.5rem);
   padding: 0.6rem;
   border: 5px solid var(--rim);
   border-radius: 2rem;
@@ -75,6 +75,11 @@ button:disabled {
   text-decoration: line-through;
 }
 
+/* A small stock has room to be larger. */
+@media (width >= 64rem) {
+  .pile:not(:has(:nth-child(7))) button { zoom: 1.3; }
+}
+
 @media (width < 64rem) {
   .counter { grid-template: "chapatis omelets" "middle middle" / 1fr 1fr; column-gap: 0.5rem; align-items: stretch; }
   .tray { display: grid; grid-template-rows: auto 1fr; }
@@ -85,7 +90,7 @@ button:disabled {
   h2 { font-size: 0.95rem; }
   h2 small { font-size: 0.8rem; }
   .pile { gap: 0.4rem 0.2rem; padding: 0.5rem 0.15rem; border-width: 3px; border-radius: 1.25rem; }
-  .chapati, .omelet { width: 3.25rem; font-size: 0.8rem; }
+  .chapati, .omelet { width: min(31%, 3.4rem); font-size: min(3.1vw, 0.8rem); }
   .chapati { height: 3.1rem; }
   .omelet { height: 2.75rem; }
 }

@@ -37,12 +37,15 @@ h1 b {
   color: var(--ink);
 }
 
-.takings { margin-right: 0.4rem; color: var(--egg); font: 700 1rem var(--font-heading); }
+.takings { margin-inline: auto 0.4rem; color: var(--egg); font: 700 1rem var(--font-heading); }
 .controls { display: flex; flex-wrap: wrap; align-items: center; justify-content: center; gap: 0.4rem; }
-.controls button { border: 1px solid #fff4; background: #ffffff14; color: var(--paper); }
-.controls button:hover { background: #fff3; }
+.controls button { border: 1px solid #fff4; background: #2a2350; color: var(--paper); }
+.controls button:hover { background: #453a7a; }
 
 @media (width < 44rem) {
-  header { flex-direction: column; padding-top: 0.8rem; }
-  h1 { padding-block: 0.2rem; }
+  header { padding-top: 1.9rem; }
+  h1 { padding: 0.2rem 0.4rem; border-width: 2px; font-size: 0.9rem; }
+  .takings { margin-right: 0; font-size: 0.85rem; }
+  .controls { width: 100%; }
+  .controls button:not(.icon) { flex: auto; padding-inline: 0.4rem; font-size: 0.8rem; }
 }

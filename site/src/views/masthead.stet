@@ -12,10 +12,12 @@ pub view Masthead() {
   var shows_help = false
   live night = play.game.night
 
-  <header>
+  <header id="top">
     <h1>"Roll " <b>"One Word"</b> " in Another"</h1>
+    <span class="takings" data-tip="Tonight’s takings, in shillings">
+      "USh {play.game.takings().with_commas()}"
+    </span>
     <div class="controls">
-      <span class="takings">"USh {play.game.takings().with_commas()}"</span>
       <button on.click={@shows_calendar = true}>
         <Icon name={icons.calendar}/>
         "{nights.weekday(@night).title}, week {nights.week(@night)}"

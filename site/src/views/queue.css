@@ -23,6 +23,8 @@
 .person { position: relative; width: min(100%, clamp(6rem, 17vh, 10rem)); }
 .person :global(svg) { display: block; width: 100%; }
 .fed .person :global(svg) { transform-origin: bottom; animation: cheer 0.6s; }
+.feasting .fed .person :global(svg) { animation: dance 0.7s ease-in-out 6; }
+.feasting .fed:nth-child(even) .person :global(svg) { animation-direction: reverse; }
 
 .name {
   position: absolute;
@@ -45,6 +47,7 @@
   justify-items: center;
   gap: 0.2rem;
   width: 100%;
+  container-type: inline-size;
   min-height: 5.5rem;
   padding: 0.6rem 0.4rem 0.4rem;
   border-radius: 0.9rem;
@@ -72,7 +75,8 @@
 p { margin: 0; }
 .clue { font-size: 0.97rem; line-height: 1.25; text-wrap: balance; }
 .clue small { color: inherit; opacity: 0.8; }
-.meal { font-size: 0.9rem; animation: hand-over 0.5s ease-out; }
+.meal { font-size: min(0.95rem, 11.5cqw); animation: hand-over 0.5s ease-out; }
+.grumble { color: #962512; font-size: 0.85rem; font-weight: 700; }
 .help { display: flex; flex-wrap: wrap; align-items: center; justify-content: center; }
 .hint { font: 700 0.9rem ui-monospace, "DejaVu Sans Mono", monospace; letter-spacing: 0.08em; }
 .hint:not(:empty) { padding-inline: 0.3rem; }
@@ -90,6 +94,7 @@ p { margin: 0; }
 .ask:focus-visible { outline: 2px solid var(--ink); }
 
 @keyframes arrive { from { opacity: 0; } }
+@keyframes dance { 25% { transform: skewX(7deg); } 75% { transform: skewX(-7deg); } }
 @keyframes cheer { 30% { scale: 0.96 1.1; } 60% { scale: 1.03 0.96; } }
 @keyframes hand-over { from { translate: 0 6rem; scale: 1.5; opacity: 0; } }
 
@@ -97,7 +102,7 @@ p { margin: 0; }
 @media (width < 64rem) {
   .queue {
     display: grid;
-    grid-template-columns: repeat(auto-fit, minmax(19rem, 1fr));
+    grid-template-columns: repeat(auto-fit, minmax(min(100%, 19rem), 1fr));
     gap: 0.3rem 1rem;
     padding-bottom: 0.6rem;
   }
@@ -118,5 +123,6 @@ p { margin: 0; }
 
   .bubble::after { top: calc(50% - 0.3rem); left: -0.7rem; rotate: 90deg; }
   .clue { font-size: 0.87rem; line-height: 1.15; }
+  .help { flex-direction: column; }
   .meal { font-size: 0.8rem; animation-name: arrive; }
 }

@@ -6,7 +6,7 @@ import ./portrait { Mood, Portrait }
 import ./rolled { Rolled }
 
 pub view Queue() {
-  <ul class="queue" aria-label="Customers">
+  <ul class="queue" class.feasting={play.game.has_fed_everyone()} aria-label="Customers">
     for customer in play.customers { <Place customer={customer}/> }
   </ul>
 }
@@ -31,6 +31,8 @@ view Place(customer: Customer) {
       </p>
       if customer.meal is some(meal) {
         <p class="meal"><Rolled roll={meal}/></p>
+      } else if @mood == :hungry {
+        <p class="grumble">"Still hungry"</p>
       } else {
         <Hint customer={customer}/>
       }

@@ -12,3 +12,7 @@
 .boda { translate: -200px; animation: ride-past 24s linear infinite; }
 
 @keyframes ride-past { 45%, to { translate: 1700px; } }
+
+@media (width < 64rem) {
+  .moon { display: none; }
+}

@@ -19,7 +19,7 @@ pub view Skyline() {
     aria-hidden="true"
   >
     for i, star in stars key i { <circle class="star" cx={star.x} cy={star.y} r="1.2"/> }
-    <path d="M1370 150a30 30 0 1 0 44 34a33 33 0 0 1-44-34" fill="#fff0c4"/>
+    <path class="moon" d="M800 135a21 21 0 1 0 31 24a23 23 0 0 1-31-24" fill="#fff0c4"/>
     <g fill="#55295c">
       <path d="M0 345q110-10 180-45q70-26 150 5q120 55 260 30q120-45 230-12q130 40 290 8q70-15 130-35q60-12 130 14q110 40 230 20v130h-1600z"/>
       <Mosque/>
@@ -34,8 +34,8 @@ pub view Skyline() {
     }
     <path d="M0 420h1600v40h-1600z" fill="#221638"/>
     <BodaBoda/>
-    <BananaPlant x={50}/>
-    <BananaPlant x={1580}/>
+    <Palm x={50}/>
+    <Palm x={1580}/>
   </svg>
 }
 
@@ -47,7 +47,7 @@ view Cathedral() {
   <path d="M1230 300v-58l10-10l10 10v24l15-12l15 12v-24l10-10l10 10v58z"/>
 }
 
-view BananaPlant(x: Int) {
+view Palm(x: Int) {
   <g transform="translate({x} 350)" fill="#171230">
     <path d="M-9 110l5-115h8l5 115z"/>
     for angle in [-25, -62, 8] {

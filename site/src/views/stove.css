@@ -11,7 +11,7 @@
   grid-template: 100% / 100%;
   place-items: center;
   width: min(100%, 25rem);
-  height: 14rem;
+  height: clamp(10rem, 100dvh - 31.5rem, 14rem);
   border: 7px solid #45403f;
   border-radius: 50%;
   background: repeating-radial-gradient(#fff0 0 14px, #ffffff08 15px 16px), radial-gradient(at 40% 30%, #3a3534, #171413 75%);
@@ -51,14 +51,18 @@
 .gap:focus-visible { outline: 3px solid var(--ink); outline-offset: -2px; }
 
 .slit {
-  width: 0.9rem;
-  height: 3rem;
-  border: 2px dashed var(--scorch);
+  display: grid;
+  place-content: center;
+  width: 1.35rem;
+  height: 1.35rem;
   border-radius: 50%;
-  transition: background 0.15s;
+  background: #94561f;
+  color: white;
+  font: 700 1rem / 1 var(--font-sans);
+  transition: scale 0.15s;
 }
 
-.gap:hover .slit, [aria-pressed="true"] .slit { border-style: solid; background: var(--egg); }
+.gap:hover .slit, [aria-pressed="true"] .slit { scale: 1.3; background: var(--tomato); }
 
 .filling {
   margin-inline: 0.1em;
@@ -71,7 +75,7 @@
   animation: land 0.2s ease-out;
 }
 
-.filling.waiting { position: absolute; top: -0.25rem; rotate: -4deg; }
+.filling.waiting { position: absolute; top: -0.25rem; rotate: -4deg; font-size: 7cqw; }
 
 .finished {
   font-size: 9cqw;
@@ -113,5 +117,5 @@
 
 @media (width < 40rem) {
   .pan { height: 10rem; }
-  .filling.waiting { top: -0.75rem; }
+  .say { font-size: 0.9rem; }
 }

@@ -51,13 +51,15 @@ view Gap(wrapper: Word, opening: Int) {
     if @is_open and play.pan.filling is some(filling) {
       <span class="filling">{filling}</span>
     } else {
-      <span class="slit"></span>
+      <span class="slit">"+"</span>
     }
   </button>
 }
 
 live next_step: Text = if play.pan.roll() is some(roll) {
   "That spells {roll.word()}. Is it what someone wants?"
+} else if play.pan.wrapper is none and play.game.night > 1 {
+  "Read every order before you pick a chapati. Some can be rolled two ways."
 } else if play.pan.wrapper is none {
   "Read the orders, then pick a chapati."
 } else if play.pan.filling is none {
