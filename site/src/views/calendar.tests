@@ -1,4 +1,5 @@
 import test_tabs { css, open_tab, wait }
+import ../nights
 import ../player { cook, stock }
 
 with test_tabs
@@ -31,4 +32,15 @@ test "changing the night empties the pan, and is kept in the address and for the
 test "a link to a night that doesn't exist opens the first" {
   tab = open_tab(each("/?night=0", "/?night=365", "/?night=soon"))
   expect tab.is_visible("Monday, week 1")
+}
+
+test "the year's last night can be won, and has no night after it" {
+  plan = nights.stall_for(364).find_plan() else []
+  tab = open_tab("/?night=364")
+  for roll in plan { cook(tab, "{roll.front()}({roll.filling}){roll.back()}") }
+  wait(2s)
+  expect tab.is_visible("You took USh 24,000 of a possible 24,000.")
+  expect tab.texts(css(".closing button")) == ["Start over"]
+  tab.click("Sunday, week 52")
+  expect tab.is_disabled("Next week")
 }
