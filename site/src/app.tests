@@ -58,6 +58,7 @@ test "every clue shows from the start, and a roll goes to whoever asked for it" 
   cook(tab, "PO(IN)T")
   expect tab.texts(css(".fed .name, .fed .meal")) == ["Amina", "POINT"]
   expect tab.texts(css(".waiting .name")) == ["Nakato", "Okello"]
+  expect tab.count(css(".fed .mouth-fed")) == 1 and tab.count(css(".mouth-waiting")) == 2
 }
 
 test "hints give the ends and then the word, and come out of that customer's tip" {
@@ -155,4 +156,12 @@ test "the busiest night fits a phone's width, while cooking and in the review" {
 test "random play never breaks the page" {
   set_time_limit(120s)
   open_tab(each("/", "/?night=7", "/?night=364")).run_random_steps(60)
+}
+
+test "a two-letter chapati opens by itself, and another tab's night leaves it in the pan" {
+  tab = open_tab("/?night=3")
+  tab.click("ME chapati")
+  tab.click("OR omelet")
+  cook(open_tab("/?night=1"), "PA(TEN)T")
+  expect said(tab) == "That spells MORE. Is it what someone wants?"
 }

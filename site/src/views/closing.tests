@@ -83,3 +83,16 @@ test "leftovers can't be picked between the last roll and the review" {
   tab.click("ROD omelet")
   expect said(tab).starts_with("DREARY!") and tab.is_disabled("Roll it")
 }
+
+test "going back and starting over both outlast a reload" {
+  tab = open_tab("/")
+  cook(tab, "L(ION)ESS PO(TEN)T")
+  wait(2s)
+  tab.click("Go back to before roll 2")
+  tab.reload()
+  expect stock(tab) == "PAT POT / IN TEN"
+  tab.click("Close early")
+  tab.click("Start over")
+  tab.reload()
+  expect stock(tab) == "LESS PAT POT / IN ION TEN"
+}

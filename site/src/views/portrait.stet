@@ -32,7 +32,11 @@ view Face(mood: Mood) {
   <g fill="none" stroke={hair} stroke-width="2">
     <path d={mood.brows}/>
     <path d="M56 58q4 3 8 0" opacity="0.5"/>
-    <path d={mood.mouth} fill={if mood == :fed { "white" } else { "none" }}/>
+    <path
+      class="mouth-{mood.name}"
+      d={mood.mouth}
+      fill={if mood == :fed { "white" } else { "none" }}
+    />
     if mood == :fed {
       <path d="M46 50q4-5 8 0M66 50q4-5 8 0"/>
     } else {
