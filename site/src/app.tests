@@ -165,3 +165,9 @@ test "a two-letter chapati opens by itself, and another tab's night leaves it in
   cook(open_tab("/?night=1"), "PA(TEN)T")
   expect said(tab) == "That spells MORE. Is it what someone wants?"
 }
+
+test "a double click buys one hint" {
+  tab = open_tab("/")
+  tab.double_click("Hint, Okello, for 500 shillings")
+  expect tab.texts(css(".hint")) == ["", "L·····S", ""]
+}

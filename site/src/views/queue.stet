@@ -46,10 +46,11 @@ view Hint(customer: Customer) {
   <div class="help">
     <span class="hint" aria-live="polite">{customer.hint() else ""}</span>
     if customer.can_hint() and not play.game.is_closed() {
+      // The second half of a double click would give the whole word away.
       <button
         class="plain ask"
         aria-label="{@offer}, {customer.person.first_name}, for {hint_cost} shillings"
-        on.click={play.ask_for_hint(customer.order)}
+        on.click={if event.click_count < 2 { play.ask_for_hint(customer.order) }}
       >
         "{@offer} −{hint_cost}"
       </button>
