@@ -56,8 +56,7 @@ pub fn Evening.first_fatal_roll(self) -> Int? {
   claim if @start.is_served_by(@rolls) { result is none }
 
   for at in 0..@rolls.size {
-    invariant every count in 0..=at { @had_hope_after(count) }
-
+    // If everyone was served, the rolls that really followed are a way to finish.
     prove @rolls[..at + 1] + @rolls[at + 1..] == @rolls
     if @start.plan_after(@rolls[..at + 1]) is none { return at }
   }

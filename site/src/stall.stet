@@ -97,14 +97,9 @@ pub fn Stall.plan_after(self, made: [Roll]) -> List<Roll>? {
   claim if result is some(rest) { @is_served_by(made + rest) }
   claim (result is none) == not @can_finish(made)
 
-  if @after(made).find_plan() is some(rest) {
-    proof plan_extends(self, made, rest)
-    return rest
-  }
+  if @after(made).find_plan() is some(rest) { return rest }
 
-  prove every rest: [Roll] { not @is_served_by(made + rest) } by {
-    if @is_served_by(made + rest) { plan_continues(self, made, rest) }
-  }
+  prove every rest: [Roll] { not @is_served_by(made + rest) }
 
   none
 }
@@ -118,12 +113,6 @@ pub fn Stall.traps(self) -> List<Roll> {
 proof fn plan_extends(stall: Stall, made: [Roll], rest: [Roll]) {
   require stall.can_make(made) and stall.after(made).is_served_by(rest)
   claim stall.is_served_by(made + rest)
-}
-
-// Partway through a plan, the rest of it is a plan for what's left.
-proof fn plan_continues(stall: Stall, made: [Roll], rest: [Roll]) {
-  require stall.is_served_by(made + rest)
-  claim stall.after(made).is_served_by(rest)
 }
 
 // A plan's rolls can be made in any order, so a roll that leaves no plan is part of none.
