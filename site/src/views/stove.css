@@ -33,6 +33,7 @@
   animation: land 0.25s ease-out;
 }
 
+.wrapper.long, .long .filling { font-size: 6.6cqw; }
 .wrapper.undone > * { animation: shake 0.4s; }
 
 .gap {

@@ -31,7 +31,11 @@ pub view Stove() {
 }
 
 view OpenWrapper(wrapper: Word) {
-  <div class="wrapper" class.undone={play.outcome is some(:undone(_))}>
+  <div
+    class="wrapper"
+    class.long={wrapper.size > 4}
+    class.undone={play.outcome is some(:undone(_))}
+  >
     for at in 0..wrapper.size {
       if at > 0 { <Gap wrapper={wrapper} opening={at}/> }
       <span class="letter">{wrapper[at..at + 1]}</span>
