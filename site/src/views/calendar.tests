@@ -44,3 +44,23 @@ test "the year's last night can be won, and has no night after it" {
   tab.click("Sunday, week 52")
   expect tab.is_disabled("Next week")
 }
+
+// The other tests of the generator run it as native code, and this one runs the page's JavaScript.
+test "a link opens the puzzle that was published" {
+  tab = open_tab("/?night=40")
+  expect stock(tab) == "DOE LENT PATE PER PRIME RED REED RING / AM AT FIN FINE LAST RIM SIGN US"
+  expect tab.texts(css(".name")).join(" ") == "Nakato Okello Amina Mugisha Sanyu Musa Akello"
+}
+
+test "a save from the first version still resumes on an invented night" {
+  roll = `{"wrapper":"LENT","filling":"AM","opening":1}`
+  moves = `{"rolls":[` + roll + `],"hinted":["DOUSE"],"has_closed_early":false}`
+  entry = `{"night":40,"moves":` + moves + `,"best":20500}`
+  tab = open_tab("/")
+  tab.store(:local, "ledger", `{"last_night":40,"entries":[` + entry + `]}`)
+  tab.reload()
+  expect stock(tab) == "DOE PATE PER PRIME RED REED RING / AT FIN FINE LAST RIM SIGN US"
+  expect tab.texts(css(".meal, .hint")) == ["", "", "LAMENT", "", "D···E", "", ""]
+  tab.click("Friday, week 6")
+  expect tab.texts(css(".standing"))[4] == "Everyone ate · USh 20,500"
+}
