@@ -96,3 +96,31 @@ test "going back and starting over both outlast a reload" {
   tab.reload()
   expect stock(tab) == "LESS PAT POT / IN ION TEN"
 }
+
+test "going back keeps the hints and what they cost, even one bought after the fatal roll" {
+  tab = open_tab("/")
+  tab.click("Hint, Okello, for 500 shillings")
+  cook(tab, "PO(TEN)T")
+  tab.click("Hint, Amina, for 500 shillings")
+  tab.click("Close early")
+  tab.click("Go back to before roll 1")
+  expect tab.texts(css(".hint")) == ["", "L·····S", "P···T"]
+  tab.click("Close early")
+  tab.click("Open up again")
+  tab.reload()
+  expect tab.texts(css(".hint")) == ["", "L·····S", "P···T"]
+  cook(tab, "PA(TEN)T L(ION)ESS PO(IN)T")
+  expect tab.texts(css(".takings")) == ["USh 8,000"]
+}
+
+test "starting over clears the hints, and gives back the whole tip" {
+  tab = open_tab("/")
+  tab.click("Hint, Okello, for 500 shillings")
+  tab.click("Close early")
+  tab.click("Start over")
+  expect tab.texts(css(".hint")) == ["", "", ""]
+  tab.reload()
+  expect tab.texts(css(".hint")) == ["", "", ""]
+  cook(tab, "L(ION)ESS")
+  expect tab.texts(css(".takings")) == ["USh 3,000"]
+}
