@@ -1,7 +1,8 @@
 // An evening as the player meets it, with a person behind each order.
 import json { Json }
-import ./customer { Customer, full_tip, price }
+import ./customer { Customer, full_tip, hint_cost, max_hints, price }
 import ./evening { Evening }
+import ./menu { is_listed }
 import ./nights { Night }
 import ./people { Person, person_at }
 import ./roll { Roll, Word }
@@ -20,8 +21,15 @@ pub type Game {
   hinted: List<Word> = [],
   has_closed_early: Bool = false,
 }
+  // Only tonight's customers give hints, and none gives too many.
+  claim every order in @hinted {
+    @evening.start.orders.has(order) and @hinted.count(word => word == order) <= max_hints
+  }
 
 pub fn Game.new(night: Night) -> Game {
+  claim result.night == night and result.evening.start == nights.stall_for(night)
+  claim result.evening.rolls.is_empty() and result.hinted.is_empty() and not result.has_closed_early
+
   Game { night, evening: Evening.open(nights.stall_for(night)) else panic("every night can open") }
 }
 
@@ -38,9 +46,26 @@ pub fn Game.moves(self) -> Moves {
   Moves { rolls: @evening.rolls, hinted: @hinted, has_closed_early: @has_closed_early }
 }
 
-pub fn Game.make(edit self, roll: Roll) -> Bool { not @is_closed() and @evening.make(roll) }
+pub fn Game.make(edit self, roll: Roll) -> Bool {
+  spec is_stocked = old @evening.start.has_stock_for(roll)
+  spec is_unused = every earlier in old @evening.rolls { not roll.competes_with(earlier) }
+  claim result == (not old @is_closed() and is_stocked and is_unused and is_listed(roll.word()))
+  claim if result { @evening.rolls == old @evening.rolls + [roll] } else { self == old self }
+  claim @has_same_night_as(old self)
+    and @hinted == old @hinted
+    and @has_closed_early == old @has_closed_early
+
+  not @is_closed() and @evening.make(roll)
+}
 
 pub fn Game.ask_for_hint(edit self, order: Word) {
+  spec is_waiting = old @evening.start.orders.has(order) and not old @has_served(order)
+  spec is_given = not old @is_closed() and is_waiting and old @hints_for(order) < max_hints
+  claim @hinted == if is_given { old @hinted + [order] } else { old @hinted }
+  claim @night == old @night
+    and @evening == old @evening
+    and @has_closed_early == old @has_closed_early
+
   if not @is_closed() and @customers().any(it => it.order == order and it.can_hint()) {
     @hinted.push(order)
   }
@@ -48,17 +73,36 @@ pub fn Game.ask_for_hint(edit self, order: Word) {
 
 pub fn Game.is_closed(self) -> Bool { @has_closed_early or @evening.is_over() }
 
-pub fn Game.close_early(edit self) { @has_closed_early = true }
+pub fn Game.close_early(edit self) {
+  claim @has_closed_early and @is_closed()
+  claim @night == old @night and @evening == old @evening and @hinted == old @hinted
+
+  @has_closed_early = true
+}
 
 // Opens the stall again, at the last point from which everyone could be served.
 pub fn Game.take_back_mistake(edit self) {
+  spec before = old @evening
+  claim @evening.rolls == before.rolls[..before.first_fatal_roll() else before.rolls.size]
+  claim @has_same_night_as(old self) and @hinted == old @hinted
+
+  // The player is never sent back to a night that's lost, or to a stall that's shut.
+  claim @evening.start.can_finish(@evening.rolls)
+  claim @has_fed_everyone() or not @is_closed()
+
   @evening.take_back_mistake()
   @has_closed_early = false
 }
 
 pub fn Game.customers(self) -> List<Customer> {
+  claim result.size == @evening.start.orders.size
+  claim every place, customer in result { @has_customer(place, customer) }
+
   var customers = List<Customer>()
   for place, order in @evening.start.orders {
+    invariant customers.size == place
+    invariant every at, customer in customers { @has_customer(at, customer) }
+
     meal = @evening.rolls.first_where(roll => roll.word() == order)
     hints = @hinted.count(word => word == order)
     customers.push(Customer { order, person: person_at(@night, place), meal, hints })
@@ -75,8 +119,39 @@ pub fn Game.servings(self) -> List<Serving> {
   })
 }
 
-pub fn Game.has_fed_everyone(self) -> Bool { @evening.stall().orders.is_empty() }
+pub fn Game.has_fed_everyone(self) -> Bool {
+  claim result == @evening.start.is_served_by(@evening.rolls)
 
-pub fn Game.takings(self) -> Int { @customers().sum(it => it.payment()) }
+  @evening.stall().orders.is_empty()
+}
+
+pub fn Game.takings(self) -> Int {
+  claim 0 <= result <= @possible_takings()
+  claim result == @evening.start.orders.sum(order => if @has_served(order) {
+    price + full_tip - hint_cost * @hints_for(order)
+  } else {
+    0
+  })
+
+  @customers().sum(it => it.payment())
+}
 
 pub fn Game.possible_takings(self) -> Int { @evening.start.orders.size * (price + full_tip) }
+
+spec fn Game.has_same_night_as(self, other: Game) -> Bool {
+  @night == other.night and @evening.start == other.evening.start
+}
+
+spec fn Game.has_served(self, order: Word) -> Bool {
+  any roll in @evening.rolls { roll.spells(order) }
+}
+
+spec fn Game.hints_for(self, order: Word) -> Int { @hinted.count(word => word == order) }
+
+// A customer's meal is the first roll that spelled their order.
+spec fn Game.has_customer(self, place: Int, customer: Customer) -> Bool {
+  @evening.start.orders.get(place) == customer.order
+    and customer.person == person_at(@night, place)
+    and customer.meal == @evening.rolls.first_where(roll => roll.spells(customer.order))
+    and customer.hints == @hints_for(customer.order)
+}
