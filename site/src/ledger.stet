@@ -8,9 +8,17 @@ data Entry { night: Night, moves: Moves, best: Int? }
 Entry is Json
 
 pub type Ledger { pub readonly last_night: Night = 1, entries: List<Entry> = [] }
+  claim every method { keeps_best_takings(old self, self) }
+
 pub Ledger is Json
 
-pub fn Ledger.new() -> Ledger { Ledger {} }
+pub fn Ledger.new() -> Ledger {
+  claim every night: Night {
+    result.best(night) is none and result.moves(night) == Moves {}
+  }
+
+  Ledger {}
+}
 
 pub fn Ledger.moves(self, night: Night) -> Moves {
   @entries.first_where(entry => entry.night == night)?.moves else Moves {}
@@ -22,9 +30,31 @@ pub fn Ledger.best(self, night: Night) -> Int? {
 }
 
 pub fn Ledger.record(edit self, game: Game) {
+  spec best_before = old @best(game.night)
+  claim @last_night == game.night and @moves(game.night) == game.moves()
+  claim if game.has_fed_everyone() {
+    @best(game.night) == max(best_before else 0, game.takings())
+  } else {
+    @best(game.night) == best_before
+  }
+
+  // The other nights are left as they were.
+  claim every night: Night {
+    if night != game.night {
+      @moves(night) == (old self).moves(night) and @best(night) == (old self).best(night)
+    }
+  }
+
   var best = @best(game.night)
   if game.has_fed_everyone() { best = max(best else 0, game.takings()) }
   @entries.retain(entry => entry.night != game.night)
   @entries.push(Entry { night: game.night, moves: game.moves(), best })
   @last_night = game.night
+}
+
+// No night's best takings fall, or are forgotten.
+spec fn keeps_best_takings(before: Ledger, after: Ledger) -> Bool {
+  every night: Night {
+    if before.best(night) is some(was) { after.best(night) is some(now) and now >= was }
+  }
 }
