@@ -1,7 +1,7 @@
 // One evening's trade: the stall as it opened, and the rolls that have been made since.
 import ./menu { is_listed }
 import ./roll { Roll }
-import ./stall { Stall }
+import ./stall { Stall, lost_stays_lost }
 
 pub type Evening { pub readonly start: Stall, pub readonly rolls: List<Roll> }
   // The evening's stock can always serve everyone.
@@ -39,7 +39,7 @@ pub fn Evening.make(edit self, roll: Roll) -> Bool {
 pub fn Evening.stall(self) -> Stall { @start.after(@rolls) }
 
 // The first `count` rolls could have been followed by others so that everyone was served.
-spec fn Evening.had_hope_after(self, count: Int) -> Bool {
+pub spec fn Evening.had_hope_after(self, count: Int) -> Bool {
   0 <= count <= @rolls.size and @start.can_finish(@rolls[..count])
 }
 
@@ -52,12 +52,16 @@ pub fn Evening.first_fatal_roll(self) -> Int? {
     none => every count in 0..=@rolls.size { @had_hope_after(count) }
   }
 
+  // No later roll makes up for a fatal one.
+  claim (result is none) == @start.can_finish(@rolls)
+
   // Nobody who served everyone is blamed.
   claim if @start.is_served_by(@rolls) { result is none }
 
   for at in 0..@rolls.size {
     // If everyone was served, the rolls that really followed are a way to finish.
     prove @rolls[..at + 1] + @rolls[at + 1..] == @rolls
+    proof lost_stays_lost(@start, @rolls, at + 1)
     if @start.plan_after(@rolls[..at + 1]) is none { return at }
   }
 

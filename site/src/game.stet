@@ -5,7 +5,7 @@ import ./evening { Evening }
 import ./menu { is_listed }
 import ./nights { Night }
 import ./people { Person, person_at }
-import ./roll { Roll, Word }
+import ./roll { Roll, Word, fills }
 
 // A roll that was made. If nobody was waiting for it, it has no eater, and goes to the stork.
 pub data Serving { roll: Roll, eater: Person? }
@@ -112,6 +112,15 @@ pub fn Game.customers(self) -> List<Customer> {
 }
 
 pub fn Game.servings(self) -> List<Serving> {
+  claim result.map(serving => serving.roll) == @evening.rolls
+
+  // A roll goes to someone who ordered it, and the stork gets only those that fill no order.
+  claim every serving in result { serving.eater is none or @was_ordered(serving) }
+  claim every at, serving in result {
+    (serving.eater is none)
+      == every order in @evening.start.orders { not fills(@evening.rolls, at, order) }
+  }
+
   customers = @customers()
   @evening.rolls.map(roll => Serving {
     roll,
@@ -137,6 +146,13 @@ pub fn Game.takings(self) -> Int {
 }
 
 pub fn Game.possible_takings(self) -> Int { @evening.start.orders.size * (price + full_tip) }
+
+// The serving's eater is in tonight's queue, and asked for its word.
+pub spec fn Game.was_ordered(self, serving: Serving) -> Bool {
+  any place, order in @evening.start.orders {
+    serving.roll.spells(order) and serving.eater == person_at(@night, place)
+  }
+}
 
 spec fn Game.has_same_night_as(self, other: Game) -> Bool {
   @night == other.night and @evening.start == other.evening.start

@@ -14,6 +14,20 @@ pub data Mistake {
 }
 
 pub fn verdict(game: Game) -> Verdict {
+  spec evening = game.evening
+  claim (result == :all_fed) == evening.start.is_served_by(evening.rolls)
+  claim (result is :spoiled(_)) == not evening.start.can_finish(evening.rolls)
+
+  // The roll that's named is the first that made it impossible to serve everyone.
+  claim if result is :spoiled(mistake) {
+    evening.rolls.get(mistake.at) == mistake.serving.roll
+      and not evening.had_hope_after(mistake.at + 1)
+      and every count in 0..=mistake.at { evening.had_hope_after(count) }
+  }
+
+  // The stall never shuts by itself on a player who could still win.
+  claim if result == :closed_early and game.is_closed() { game.moves().has_closed_early }
+
   if game.evening.first_fatal_roll() is some(at) { return :spoiled(explain(game, at)) }
   if game.has_fed_everyone() { :all_fed } else { :closed_early }
 }

@@ -16,6 +16,13 @@ pub spec fn Roll.spells(self, word: Str) -> Bool {
   word.bytes == @wrapper.bytes[..@opening] + @filling.bytes + @wrapper.bytes[@opening..]
 }
 
+// An order is filled by the first roll that spells it.
+pub spec fn fills(rolls: [Roll], at: Int, order: Str) -> Bool {
+  0 <= at < rolls.size
+    and rolls[at].spells(order)
+    and every earlier in 0..at { not rolls[earlier].spells(order) }
+}
+
 pub fn Roll.word(self) -> Text {
   claim @spells(result)
 

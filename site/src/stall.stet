@@ -124,3 +124,17 @@ proof fn plans_avoid_dead_end(stall: Stall, roll: Roll, plan: [Roll]) {
     prove stall.after([roll]).is_served_by(plan[..at] + plan[at + 1..])
   }
 }
+
+// If a night can be finished from here, it could have been from any earlier point.
+pub proof fn lost_stays_lost(stall: Stall, made: [Roll], count: Int) {
+  require 0 <= count <= made.size
+  claim if stall.can_finish(made) { stall.can_finish(made[..count]) }
+
+  prove every rest: [Roll] {
+    if stall.is_served_by(made + rest) { stall.can_finish(made[..count]) }
+  } by {
+    // There are no more rolls than wrappers, so the joined list isn't too long to exist.
+    pigeonhole(made + rest, roll => roll.wrapper, stall.wrappers)
+    prove stall.is_served_by(made[..count] + (made[count..] + rest))
+  }
+}
