@@ -86,3 +86,12 @@ pub fn Evening.is_over(self) -> Bool {
   stall = @stall()
   stall.orders.all(order => stall.ways_to_make(order).is_empty())
 }
+
+// While an evening follows a plan, it stays open, and accepts any next roll that feeds someone.
+pub proof fn next_roll_is_allowed(evening: Evening, plan: [Roll], at: Int) {
+  require evening.start.can_make(plan) and evening.start.is_eaten(plan, at)
+  require evening.rolls == plan[..at]
+  claim not evening.is_over() and is_listed(plan[at].word())
+  claim evening.start.has_stock_for(plan[at])
+  claim every earlier in evening.rolls { not plan[at].competes_with(earlier) }
+}

@@ -154,7 +154,7 @@ pub spec fn Game.was_ordered(self, serving: Serving) -> Bool {
   }
 }
 
-spec fn Game.has_same_night_as(self, other: Game) -> Bool {
+pub spec fn Game.has_same_night_as(self, other: Game) -> Bool {
   @night == other.night and @evening.start == other.evening.start
 }
 

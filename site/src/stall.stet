@@ -1,5 +1,5 @@
 // What's on the counter and who is waiting, and whether the one can stretch to the other.
-import ./roll { Roll, Word, rolls_of }
+import ./roll { Roll, Word, fills, rolls_of }
 
 pub data Stall { wrappers: List<Word>, fillings: List<Word>, orders: List<Word> }
 
@@ -48,6 +48,11 @@ pub spec fn Stall.can_finish(self, made: [Roll]) -> Bool {
   any rest: [Roll] { @is_served_by(made + rest) }
 }
 
+// The roll at this position feeds a customer, and not the stork.
+pub spec fn Stall.is_eaten(self, rolls: [Roll], at: Int) -> Bool {
+  any order in @orders { fills(rolls, at, order) }
+}
+
 // Returns every roll of this stock, whether or not it spells a word.
 pub fn Stall.possible_rolls(self) -> List<Roll> {
   claim every roll: Roll { result.has(roll) == @has_stock_for(roll) }
@@ -67,6 +72,10 @@ pub fn Stall.ways_to_make(self, word: Str) -> List<Roll> {
 // Returns rolls that would serve everyone who is waiting, or none if no rolls would.
 pub fn Stall.find_plan(self) -> List<Roll>? {
   claim if result is some(plan) { @is_served_by(plan) }
+  claim if result is some(plan) {
+    every at in 0..plan.size { @is_eaten(plan, at) }
+  }
+
   claim (result is none) == not @can_serve_everyone()
 
   order = @orders.first() else return some([])
@@ -80,6 +89,8 @@ pub fn Stall.find_plan(self) -> List<Roll>? {
 
     if @after([way]).find_plan() is some(rest) {
       proof plan_extends(self, [way], rest)
+      proof eaten_after(self, [way], @after([way]), rest)
+      prove fills([way] + rest, 0, order)
       return [way] + rest
     }
 
@@ -95,9 +106,16 @@ pub fn Stall.find_plan(self) -> List<Roll>? {
 pub fn Stall.plan_after(self, made: [Roll]) -> List<Roll>? {
   proved require @can_make(made)
   claim if result is some(rest) { @is_served_by(made + rest) }
+  claim if result is some(rest) {
+    every at in made.size..made.size + rest.size { @is_eaten(made + rest, at) }
+  }
+
   claim (result is none) == not @can_finish(made)
 
-  if @after(made).find_plan() is some(rest) { return rest }
+  if @after(made).find_plan() is some(rest) {
+    proof eaten_after(self, made, @after(made), rest)
+    return rest
+  }
 
   prove every rest: [Roll] { not @is_served_by(made + rest) }
 
@@ -113,6 +131,18 @@ pub fn Stall.traps(self) -> List<Roll> {
 proof fn plan_extends(stall: Stall, made: [Roll], rest: [Roll]) {
   require stall.can_make(made) and stall.after(made).is_served_by(rest)
   claim stall.is_served_by(made + rest)
+}
+
+// Rolls that feed those who are still waiting don't repeat an earlier roll's word.
+proof fn eaten_after(stall: Stall, made: [Roll], left: Stall, rest: [Roll]) {
+  require every order in left.orders {
+    stall.orders.has(order) and every roll in made { not roll.spells(order) }
+  }
+
+  require every at in 0..rest.size { left.is_eaten(rest, at) }
+  claim every at in made.size..made.size + rest.size { stall.is_eaten(made + rest, at) } by {
+    prove left.is_eaten(rest, at - made.size)
+  }
 }
 
 // A plan's rolls can be made in any order, so a roll that leaves no plan is part of none.
