@@ -8,6 +8,8 @@ pub type Evening { pub readonly start: Stall, pub readonly rolls: List<Roll> }
   claim @start.can_serve_everyone() and has_fair_orders(@start)
   // Each ingredient comes from that stock, and is used once.
   claim @start.can_make(@rolls)
+  // Only a listed word stays rolled.
+  claim every roll in @rolls { is_listed(roll.word()) }
 
 // A word that's off the list can't be rolled, and two customers mustn't share one roll.
 fn has_fair_orders(stall: Stall) -> Bool {
@@ -82,6 +84,8 @@ pub fn Evening.is_over(self) -> Bool {
   claim result == every roll: Roll {
     not @stall().has_stock_for(roll) or every order in @stall().orders { not roll.spells(order) }
   }
+
+  claim result == not @start.can_serve_another(@rolls)
 
   stall = @stall()
   stall.orders.all(order => stall.ways_to_make(order).is_empty())

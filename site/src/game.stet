@@ -21,6 +21,11 @@ pub type Game {
   hinted: List<Word> = [],
   has_closed_early: Bool = false,
 }
+  claim @evening.start == nights.stall_for(@night)
+  // No roll was made once the evening was over.
+  claim every count in 0..@evening.rolls.size {
+    @evening.start.can_serve_another(@evening.rolls[..count])
+  }
   // Only tonight's customers give hints, and none gives too many.
   claim every order in @hinted {
     @evening.start.orders.has(order) and @hinted.count(word => word == order) <= max_hints
@@ -35,9 +40,44 @@ pub fn Game.new(night: Night) -> Game {
 
 // Saved moves are played again through the rules, so those of a stale or edited save are dropped.
 pub fn Game.resume(night: Night, moves: Moves) -> Game {
+  // Any game's own moves bring it back just as it was.
+  claim every saved: Game {
+    if saved.is_saved_as(night, moves) { result == saved }
+  }
+
+  claim result.night == night
+
   var game = Game(night)
-  for order in moves.hinted { game.ask_for_hint(order) }
-  for roll in moves.rolls { _ = game.make(roll) }
+  spec fresh = game
+  for count, order in moves.hinted {
+    invariant game.night == night and game.evening == fresh.evening and not game.has_closed_early
+    invariant every saved: Game {
+      if saved.is_saved_as(night, moves) { game.hinted == saved.hinted[..count] }
+    }
+
+    prove every saved: Game {
+      if saved.is_saved_as(night, moves) { game.would_give_hint(order) }
+    } by {
+      prove saved.hinted == game.hinted + [order] + saved.hinted[count + 1..]
+      prove game.evening.start.orders.has(order) and saved.hints_for(order) <= max_hints
+      prove game.hints_for(order) < max_hints
+      prove game.evening.start.can_serve_another(game.evening.rolls)
+    }
+
+    game.ask_for_hint(order)
+  }
+
+  for count, roll in moves.rolls {
+    invariant game.has_same_night_as(fresh) and not game.has_closed_early
+    invariant every saved: Game {
+      if saved.is_saved_as(night, moves) {
+        game.hinted == saved.hinted and game.evening.rolls == saved.evening.rolls[..count]
+      }
+    }
+
+    _ = game.make(roll)
+  }
+
   if moves.has_closed_early { game.close_early() }
   game
 }
@@ -59,9 +99,7 @@ pub fn Game.make(edit self, roll: Roll) -> Bool {
 }
 
 pub fn Game.ask_for_hint(edit self, order: Word) {
-  spec is_waiting = old @evening.start.orders.has(order) and not old @has_served(order)
-  spec is_given = not old @is_closed() and is_waiting and old @hints_for(order) < max_hints
-  claim @hinted == if is_given { old @hinted + [order] } else { old @hinted }
+  claim @hinted == if old @would_give_hint(order) { old @hinted + [order] } else { old @hinted }
   claim @night == old @night
     and @evening == old @evening
     and @has_closed_early == old @has_closed_early
@@ -71,7 +109,11 @@ pub fn Game.ask_for_hint(edit self, order: Word) {
   }
 }
 
-pub fn Game.is_closed(self) -> Bool { @has_closed_early or @evening.is_over() }
+pub fn Game.is_closed(self) -> Bool {
+  claim result == (@has_closed_early or not @evening.start.can_serve_another(@evening.rolls))
+
+  @has_closed_early or @evening.is_over()
+}
 
 pub fn Game.close_early(edit self) {
   claim @has_closed_early and @is_closed()
@@ -164,10 +206,19 @@ spec fn Game.has_served(self, order: Word) -> Bool {
 
 spec fn Game.hints_for(self, order: Word) -> Int { @hinted.count(word => word == order) }
 
+spec fn Game.would_give_hint(self, order: Word) -> Bool {
+  is_waiting = @evening.start.orders.has(order) and not @has_served(order)
+  not @is_closed() and is_waiting and @hints_for(order) < max_hints
+}
+
 // A customer's meal is the first roll that spelled their order.
 spec fn Game.has_customer(self, place: Int, customer: Customer) -> Bool {
   @evening.start.orders.get(place) == customer.order
     and customer.person == person_at(@night, place)
     and customer.meal == @evening.rolls.first_where(roll => roll.spells(customer.order))
     and customer.hints == @hints_for(customer.order)
+}
+
+spec fn Game.is_saved_as(self, night: Night, moves: Moves) -> Bool {
+  @night == night and @moves() == moves
 }

@@ -1,4 +1,5 @@
 import ./helpers { rolled }
+import ./menu { is_listed }
 
 test "a night's best survives a worse evening, and a hungry one doesn't count" {
   rolls = ["PA(TEN)T", "L(ION)ESS", "PO(IN)T"].map(text => rolled(text))
@@ -16,4 +17,26 @@ test "saved moves that break the rules are dropped" {
   rolls = ["PA(TEN)T", "PO(TEN)T", "C(HE)AT"].map(text => rolled(text))
   game = Game.resume(1, Moves { rolls, hinted: ["POINT", "POINT", "POINT", "CHEAT"] })
   expect game.moves() == Moves { rolls: rolls[..1], hinted: ["POINT", "POINT"] }
+}
+
+type Step = roll(u8) | hint(u8) | close | go_back
+
+// The proof that a game resumes as it was stops at its moves, so this goes on through their JSON.
+test "any game comes back from its saved text as it was" (night: Night, steps: [Step; 16]) {
+  var game = Game(night), ledger = Ledger()
+  stall = game.evening.start
+  rolls = stall.possible_rolls().filter(roll => is_listed(roll.word()))
+  for step in steps {
+    match step {
+      :roll(choice) => _ = game.make(rolls[Int(choice) % rolls.size])
+      :hint(choice) => game.ask_for_hint(stall.orders[Int(choice) % stall.orders.size])
+      :close => game.close_early()
+      :go_back => game.take_back_mistake()
+    }
+
+    ledger.record(game)
+    loaded = json.decode<Ledger>(json.encode(ledger))
+    expect loaded == ledger
+    expect Game.resume(loaded.last_night, loaded.moves(night)) == game
+  }
 }

@@ -48,6 +48,17 @@ pub spec fn Stall.can_finish(self, made: [Roll]) -> Bool {
   any rest: [Roll] { @is_served_by(made + rest) }
 }
 
+// After these rolls, what's left could still be rolled into a waiting customer's order.
+pub spec fn Stall.can_serve_another(self, made: [Roll]) -> Bool {
+  any next: Roll {
+    @has_stock_for(next)
+      and every roll in made { not next.competes_with(roll) }
+      and any order in @orders {
+        next.spells(order) and every roll in made { not roll.spells(order) }
+      }
+  }
+}
+
 // The roll at this position feeds a customer, and not the stork.
 pub spec fn Stall.is_eaten(self, rolls: [Roll], at: Int) -> Bool {
   any order in @orders { fills(rolls, at, order) }
