@@ -8,6 +8,8 @@ pub type Evening { pub readonly start: Stall, pub readonly rolls: List<Roll> }
   claim @start.can_serve_everyone() and has_fair_orders(@start)
   // Each ingredient comes from that stock, and is used once.
   claim @start.can_make(@rolls)
+  // This doesn't rely on `competes_with`, which the claim above shares with the code.
+  claim @rolls.all_distinct(roll => roll.wrapper) and @rolls.all_distinct(roll => roll.filling)
   // Only a listed word stays rolled.
   claim every roll in @rolls { is_listed(roll.word()) }
 
