@@ -1,5 +1,6 @@
 import crc
 import ./evening { Evening }
+import ./game { Game }
 import ./helpers { rolled }
 import ./menu
 
@@ -24,6 +25,13 @@ test "every invented night opens, with its weekday's crowd and traps" {
   expect stall.orders.size == weekday(night).customers
   expect stall.traps().size >= weekday(night).forks
   expect crowd.strays(stall).size >= 3
+}
+
+test "on every night, each customer has a clue, and nobody queues twice" {
+  set_time_limit(120s)
+  customers = Game(each(1..=weeks * 7)).customers()
+  expect customers.all(customer => menu.clue_for(customer.order).size > 0)
+  expect Set.of(customers.map(customer => customer.person)).size == customers.size
 }
 
 test "a night is the same each time, and differs from the next week's" {
