@@ -22,6 +22,15 @@ pub var pan = Pan()
 // What came of the latest roll, until the cook next touches the pan.
 pub var outcome: Outcome? = none
 
+// A reload would lose nothing, whichever handler ran last. The last case is for a stale save.
+tested claim @saved.has_failed
+  or @ledger.moves(@game.night) == @game.moves()
+  or saved_game(@game.night) == @game
+
+// The pan never holds an ingredient that's been used, or is from another night.
+tested claim if @pan.wrapper is some(word) { @stall.wrappers.has(word) }
+tested claim if @pan.filling is some(word) { @stall.fillings.has(word) }
+
 pub fn pick_wrapper(word: Word) {
   if @game.is_closed() { return }
   @pan.pick_wrapper(word)

@@ -64,3 +64,19 @@ test "a save from the first version still resumes on an invented night" {
   tab.click("Friday, week 6")
   expect tab.texts(css(".standing"))[4] == "Everyone ate · USh 20,500"
 }
+
+test "a night's best outlasts starting over and another tab's night, and rises with a better evening" {
+  tab = open_tab("/?night=1")
+  other = open_tab("/?night=2")
+  tab.click("Hint, Okello, for 500 shillings")
+  cook(tab, "PO(IN)T PA(TEN)T L(ION)ESS")
+  cook(other, "L(AT)ENT")
+  wait(2s)
+  tab.click("Start over")
+  other.click("Tuesday, week 1")
+  expect other.texts(css(".standing"))[..3]
+    == ["Everyone ate · USh 8,500", "Started", "Fresh stock"]
+  cook(tab, "PO(IN)T PA(TEN)T L(ION)ESS")
+  expect other.texts(css(".standing"))[..3]
+    == ["Everyone ate · USh 9,000", "Started", "Fresh stock"]
+}
