@@ -27,6 +27,8 @@ pub fn verdict(game: Game) -> Verdict {
       and every count in 0..=mistake.at { evening.had_hope_after(count) }
   }
 
+  claim if result is :spoiled(mistake) { game.servings().get(mistake.at) == mistake.serving }
+
   // The stall never shuts by itself on a player who could still win.
   claim if result == :closed_early and game.is_closed() { game.moves().has_closed_early }
   claim never panics except ["deep recursion"]

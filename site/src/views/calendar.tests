@@ -80,3 +80,10 @@ test "a night's best outlasts starting over and another tab's night, and rises w
   expect other.texts(css(".standing"))[..3]
     == ["Everyone ate · USh 9,000", "Started", "Fresh stock"]
 }
+
+test "a link wins over the night that was played last" {
+  tab = open_tab("/?night=2")
+  tab.click("Close early")
+  tab.visit("/?night=40")
+  expect tab.is_visible("Friday, week 6")
+}

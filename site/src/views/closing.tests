@@ -124,3 +124,29 @@ test "starting over clears the hints, and gives back the whole tip" {
   cook(tab, "L(ION)ESS")
   expect tab.texts(css(".takings")) == ["USh 3,000"]
 }
+
+test "the list numbers the rolls as the verdict does, and the stork counts only its own" {
+  tab = open_tab("/")
+  cook(tab, "L(ION)ESS PO(TEN)T")
+  wait(2s)
+  expect tab.has_text(css(".verdict"), "Roll 2, TEN in POT,")
+  expect tab.texts(css(".fatal .turn, .fatal .recipe")) == ["2", "TEN in POT"]
+  expect tab.attribute(css(".stork"), "aria-label") == "A marabou stork that has eaten 1 roll"
+}
+
+test "a solution is offered when one customer is left, and no roll is to blame" {
+  tab = open_tab("/")
+  cook(tab, "PO(IN)T PA(TEN)T")
+  tab.click("Close early")
+  tab.click("Show a way to serve everyone")
+  expect tab.texts(css("details .rolled")) == ["POINT", "PATENT", "LIONESS"]
+  expect tab.texts(css("details .eater")) == ["Amina", "Nakato", "Okello"]
+}
+
+test "no hint is offered between the last roll and the review" {
+  tab = open_tab("/")
+  cook(tab, "L(ION)ESS")
+  expect tab.count(css(".ask")) == 2
+  cook(tab, "PO(TEN)T")
+  expect tab.count(css(".customer.waiting")) == 2 and tab.count(css(".ask")) == 0
+}
