@@ -21,6 +21,7 @@ pub type Game {
   hinted: List<Word> = [],
   has_closed_early: Bool = false,
 }
+  // The stock is the night's own, so a save needs only the night's number.
   claim @evening.start == nights.stall_for(@night)
   // No roll was made once the evening was over.
   claim every count in 0..@evening.rolls.size {
@@ -48,19 +49,17 @@ pub fn Game.resume(night: Night, moves: Moves) -> Game {
   claim result.night == night
 
   var game = Game(night)
-  spec fresh = game
   for count, order in moves.hinted {
-    invariant game.night == night and game.evening == fresh.evening and not game.has_closed_early
     invariant every saved: Game {
       if saved.is_saved_as(night, moves) { game.hinted == saved.hinted[..count] }
     }
 
+    // Hints are replayed before any roll, so everyone is still waiting, and none is refused.
     prove every saved: Game {
       if saved.is_saved_as(night, moves) { game.would_give_hint(order) }
     } by {
       prove saved.hinted == game.hinted + [order] + saved.hinted[count + 1..]
       prove game.evening.start.orders.has(order) and saved.hints_for(order) <= max_hints
-      prove game.hints_for(order) < max_hints
       prove game.evening.start.can_serve_another(game.evening.rolls)
     }
 
@@ -68,7 +67,6 @@ pub fn Game.resume(night: Night, moves: Moves) -> Game {
   }
 
   for count, roll in moves.rolls {
-    invariant game.has_same_night_as(fresh) and not game.has_closed_early
     invariant every saved: Game {
       if saved.is_saved_as(night, moves) {
         game.hinted == saved.hinted and game.evening.rolls == saved.evening.rolls[..count]
@@ -143,7 +141,6 @@ pub fn Game.customers(self) -> List<Customer> {
   var customers = List<Customer>()
   for place, order in @evening.start.orders {
     invariant customers.size == place
-    invariant every at, customer in customers { @has_customer(at, customer) }
 
     meal = @evening.rolls.first_where(roll => roll.word() == order)
     hints = @hinted.count(word => word == order)

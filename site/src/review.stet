@@ -53,6 +53,8 @@ pub fn solution(game: Game) -> List<Serving> {
   ideal = played_out(game)
   servings = ideal.servings()
   eaten = servings.filter(serving => serving.eater is not none)
+
+  // The first roll to spell an order is eaten, so leaving out the stork's rolls loses no order.
   prove every order in game.evening.start.orders {
     any serving in eaten { serving.roll.spells(order) }
   } by {

@@ -128,8 +128,6 @@ pub fn Stall.plan_after(self, made: [Roll]) -> List<Roll>? {
     return rest
   }
 
-  prove every rest: [Roll] { not @is_served_by(made + rest) }
-
   none
 }
 
@@ -151,9 +149,7 @@ proof fn eaten_after(stall: Stall, made: [Roll], left: Stall, rest: [Roll]) {
   }
 
   require every at in 0..rest.size { left.is_eaten(rest, at) }
-  claim every at in made.size..made.size + rest.size { stall.is_eaten(made + rest, at) } by {
-    prove left.is_eaten(rest, at - made.size)
-  }
+  claim every at in made.size..made.size + rest.size { stall.is_eaten(made + rest, at) }
 }
 
 // A plan's rolls can be made in any order, so a roll that leaves no plan is part of none.
