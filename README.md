@@ -35,19 +35,26 @@ Decided here, where the brief is silent:
 
 ## What's proved
 
-These hold for any stock and any rolls. They're about calls that return, so they don't say that nothing panics.
+The proofs are about plain values, and stop where the page takes over, in play.stet and the views. Those in roll, stall and evening hold for any stock, and the rest for any game on any night. They're about calls that return, so they don't say that nothing panics, except where that's said below. They also assume that a night's stock does get made, which is tested for all 364.
 
 - **Rule 1.** A roll's word is its whole filling with its wrapper round it, and a letter or more on each side (roll.stet).
-- **Rule 2.** An evening's rolls all come from its stock, and no two share a wrapper or a filling. A roll is accepted exactly when its ingredients are stocked and unused, and its word is listed (evening.stet).
-- **Rule 3.** An evening opens exactly when its orders are different listed words, and some rolls would serve them all. The search for those rolls never gives a wrong answer, and never misses one (stall.stet). So the rule is checked each time that a night opens. That all 364 nights pass the check is tested, one by one.
-- **Rule 4.** Everyone could still be served at every point before the roll that's found, and couldn't just after it. If none is found, they still can. A player who served everyone is never blamed, and going back leaves an evening that can be won (evening.stet).
-- The pan only opens a wrapper between two letters (pan.stet). Hints never cost more than the tip, and a hungry customer pays nothing (customer.stet).
+- **Rule 2.** An evening's rolls all come from its stock, and no two share a wrapper or a filling (evening.stet). A roll is accepted exactly when the stall is open, its ingredients are stocked and unused, and its word is listed. One that's refused changes nothing (game.stet).
+- **Rule 3.** An evening opens exactly when its orders are different listed words, and some rolls would serve them all. The search for those rolls never gives a wrong answer, and never misses one (stall.stet). The generator isn't proved, so the rule is checked each time that a night opens, and a night that failed would panic. That all 364 nights pass the check is tested, one by one.
+- **Rule 4.** The review blames a roll exactly when everyone can no longer be served. They still could at every point before that roll, and couldn't just after it. It finds that everyone ate exactly when they did (review.stet).
+- **The solution** serves everyone from the night's stock, uses no ingredient twice, and gives each roll to someone who ordered it. It keeps the player's rolls that fed someone before the mistake. If the review names someone whom an ingredient could have fed, the solution feeds them with it. Working out the review and the solution can't panic, short of running out of stack or memory (review.stet).
+- **Closing and going back.** The stall is closed exactly when the player closed it, or nobody else can be served. Going back keeps the hints, and just the rolls before the fatal one. It leaves a night that can be won, and an open stall if anyone is waiting. A new game has no rolls or hints (game.stet).
+- **Meals and money.** An order is filled by the first roll that spells it, and the stork gets the other rolls. A hint is given exactly when the stall is open, and that customer is waiting and has one left. The takings are a price and a tip, less their hints, from each customer who ate (game.stet). Hints never cost more than the tip (customer.stet).
+- **Saves.** Any game's moves bring it back just as it was, and any other moves still give a game that keeps the rules (game.stet). Recording a game keeps those moves, and leaves the other nights as they were. A night's best takings never fall. They change only when everyone ate, and are then the better of the old best and tonight's (ledger.stet).
+- The pan only opens a wrapper between two letters (pan.stet).
 
 ## What's only tested
 
-- Reading the word list, and that each night has its intended number of traps or more.
-- Who gets each roll, whom a fatal roll took from, the solution that's shown, and the takings.
-- All that the page shows and does, including the review's wording and its roll number, hints, keys, reloads, two tabs, a damaged save and a phone's width.
+- Reading the word list. Every night has a clue and a different person for each order, and its intended number of traps or more.
+- That the nights never change. Each week has a checksum of its stock, orders and stray words, and night 40 is also read from the page.
+- That a fatal roll always took from someone, that the review leaves nobody out whom it took from, and that there was another way to roll a wanted word. These are tried on every night's opening traps, and on drawn games from the whole year.
+- That a game survives being written as JSON and read back, and that a save from the first version still loads. A save is checked as it's read, and one that can't be read gives an empty ledger.
+- That the page calls the right rule and keeps its answer, as when Start over makes a new game and leaves the best takings alone. After every event in a page test, the game has to be saved, unless saving failed, and whatever is in the pan has to be in stock (play.stet).
+- All that the page shows and does, including the review's wording and its roll number, the prices, hints, links, keys, reloads, two tabs, a damaged save and a phone's width.
 
 No test can say that a clue is fair or that the tunes sound right, and nobody has listened to them.
 
@@ -59,7 +66,7 @@ It's all in site/src.
 |-|-|
 | roll, stall, evening | The four rules, and their proofs |
 | menu, words/ | The word list. Candidates were found with a spelling dictionary, and the clues were written for this game |
-| nights, crowd | The first week, and the generator. Changing the word list changes the generated nights, and saved rolls that no longer fit are dropped |
+| nights, crowd | The first week, and the generator. Changing the generator or the word list can change the nights, so that links open other puzzles and saved rolls are dropped. nights.tests fails if it does |
 | game, customer, people, pan, review, ledger | The rest of the game, as plain values |
 | play, keys, sound | The page's state |
 | app, views/ | What's drawn |
