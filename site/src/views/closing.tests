@@ -150,3 +150,16 @@ test "no hint is offered between the last roll and the review" {
   cook(tab, "PO(TEN)T")
   expect tab.count(css(".customer.waiting")) == 2 and tab.count(css(".ask")) == 0
 }
+
+test "asking for one night's solution doesn't give away another's" {
+  tab = open_tab("/?night=2")
+  tab.click("Close early")
+  tab.visit("/?night=1")
+  tab.click("Close early")
+  tab.click("Show a way to serve everyone")
+  expect tab.texts(css("details .rolled")) == ["PATENT", "LIONESS", "POINT"]
+  tab.click("Monday, week 1")
+  tab.click(css(".day b", text: "Tuesday"))
+  expect tab.is_visible("4 customers went hungry")
+  expect tab.texts(css("details .rolled")) == []
+}
