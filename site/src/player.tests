@@ -1,6 +1,14 @@
 // The steps that a player takes, for the page's tests.
-import test_tabs { BrowserTab, css }
+import test_tabs { BrowserTab, css, open_blank_tab }
 import ./helpers { rolled }
+
+// Sound needs Chromium, so a test of many cases is much quicker without it.
+pub fn open_quiet_tab(address: Str) -> BrowserTab {
+  tab = open_blank_tab()
+  tab.store(:local, "muted", "true")
+  tab.visit(address)
+  tab
+}
 
 // Makes rolls such as "PA(TEN)T PO(IN)T".
 pub fn cook(tab: BrowserTab, rolls: Str) {

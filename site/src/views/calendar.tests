@@ -1,6 +1,6 @@
-import test_tabs { css, open_tab, wait }
+import test_tabs { BrowserTab, css, open_tab, wait }
 import ../nights
-import ../player { cook, stock }
+import ../player { cook, open_quiet_tab, stock }
 
 with test_tabs
 
@@ -86,4 +86,39 @@ test "a link wins over the night that was played last" {
   tab.click("Close early")
   tab.visit("/?night=40")
   expect tab.is_visible("Friday, week 6")
+}
+
+type Stage = untouched | cooking | just_won | closed_early | lost
+
+// Plays Monday or Tuesday up to a stage, and leaves open all that can be.
+fn play_until(tab: BrowserTab, night: Int, stage: Stage) {
+  good = if night == 1 { "L(ION)ESS" } else { "L(AT)ENT" }
+  winning = if night == 1 { "PO(IN)T PA(TEN)T" } else { "H(EAT)ER P(ITCH)ER MAN(ATE)E" }
+  losing = if night == 1 { "PO(TEN)T" } else { "HE(ATE)R P(ITCH)ER" }
+  unlisted = if night == 1 { "P(TEN)AT" } else { "M(EAT)ANE" }
+  match stage {
+    :untouched => {}
+    :cooking => cook(tab, "{good} {unlisted}")
+    :just_won => cook(tab, "{good} {winning}")
+    :closed_early => tab.click("Close early")
+    :lost => cook(tab, "{good} {losing}")
+  }
+
+  if stage is :closed_early | :lost {
+    wait(2s)
+    tab.click("Show a way to serve everyone")
+  }
+}
+
+test "a night from the calendar looks as it does after a reload, whatever was showing before" {
+  set_time_limit(120s)
+  tab = open_quiet_tab("/?night=2")
+  play_until(tab, 2, each(Stage.cooking, Stage.lost))
+  tab.visit("/?night=1")
+  play_until(tab, 1, each(Stage.all))
+  tab.click("Monday, week 1")
+  tab.click(css(".day b", text: "Tuesday"))
+  shown = tab.screen()
+  tab.reload()
+  expect shown == tab.screen()
 }
