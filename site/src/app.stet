@@ -18,7 +18,8 @@ view Page() {
       </div>
     </div>
     <div class="worktop">
-      if play.is_reviewing { <Closing/> } else { <Counter/> }
+      // Each night has its own review, so its solution starts out hidden.
+      if play.is_reviewing { <Closing key={play.game.night}/> } else { <Counter/> }
     </div>
   </main>
 }
