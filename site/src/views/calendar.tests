@@ -122,3 +122,12 @@ test "a night from the calendar looks as it does after a reload, whatever was sh
   tab.reload()
   expect shown == tab.screen()
 }
+
+test "Enter on Next week goes past tonight's week" {
+  tab = open_tab("/?night=8")
+  tab.click("Monday, week 2")
+  tab.press_in("Previous week", "enter")
+  tab.press_in("Next week", "enter")
+  tab.press("enter")
+  expect tab.texts(css("dialog h2")) == ["Week 3"]
+}
