@@ -131,3 +131,16 @@ test "Enter on Next week goes past tonight's week" {
   tab.press("enter")
   expect tab.texts(css("dialog h2")) == ["Week 3"]
 }
+
+test "the calendar opens with the focus on tonight, and paging never moves the focus" {
+  set_time_limit(120s)
+  tab = open_tab(each("/?night=1", "/?night=40", "/?night=364"))
+  tab.click(css(".controls button:first-child"))
+  expect tab.is_focused(css(".day[aria-current=true]"))
+
+  // This comes back to tonight's week from each side, and runs into each end of the year.
+  for direction in "Next Previous Previous Next".words() {
+    tab.press_in("{direction} week", "enter")
+    expect tab.is_focused("{direction} week")
+  }
+}
