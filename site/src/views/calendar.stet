@@ -7,13 +7,21 @@ import ../play
 pub view Calendar(on.close) {
   var week = nights.week(play.game.night)
 
+  // Tonight gets the focus as the dialog opens, but mustn't take it from an arrow later.
+  var has_paged = false
+
+  fn turn_to(number: Int) {
+    @week = number.clamp(1, nights.weeks)
+    @has_paged = true
+  }
+
   <dialog.Dialog aria-label="Choose a night" on.close={on.close()}>
     <div class="week">
       <button
         class="icon"
         aria-label="Previous week"
         aria-disabled={@week == 1}
-        on.click={@week = max(@week - 1, 1)}
+        on.click={turn_to(@week - 1)}
       >
         <Icon name={icons.chevron_left}/>
       </button>
@@ -22,7 +30,7 @@ pub view Calendar(on.close) {
         class="icon"
         aria-label="Next week"
         aria-disabled={@week == nights.weeks}
-        on.click={@week = min(@week + 1, nights.weeks)}
+        on.click={turn_to(@week + 1)}
       >
         <Icon name={icons.chevron_right}/>
       </button>
@@ -32,7 +40,7 @@ pub view Calendar(on.close) {
         <button
           class="day"
           aria-current={night == play.game.night}
-          autofocus={night == play.game.night}
+          autofocus={night == play.game.night and not @has_paged}
           on.click={
             play.go_to(night)
             on.close()
