@@ -1,5 +1,5 @@
 import test_tabs { css, open_tab, wait }
-import ./player { cook, said, stock }
+import ./player { cook, open_quiet_tab, said, stock }
 
 with test_tabs
 
@@ -180,4 +180,12 @@ test "a double click buys one hint" {
   tab = open_tab("/")
   tab.double_click("Hint, Okello, for 500 shillings")
   expect tab.texts(css(".hint")) == ["", "L·····S", ""]
+}
+
+test "a reload stays on this tab's night, though another tab has played since" {
+  tab = open_quiet_tab("/")
+  cook(tab, "PA(TEN)T")
+  cook(open_tab("/?night=2"), "L(AT)ENT")
+  tab.reload()
+  expect stock(tab) == "LESS POT / IN ION"
 }
