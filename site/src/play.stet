@@ -13,7 +13,7 @@ pub type Outcome = made(Serving) | undone(Roll)
 live saved = storage.slot("ledger", Ledger(), on.outside_change: follow_other_tab())
 
 pub live ledger = @saved.value
-pub var game = saved_game(linked_night() else @ledger.last_night)
+pub var game = saved_game(night_on_load())
 pub live stall = @game.evening.stall()
 pub live customers = @game.customers()
 pub live is_reviewing = @game.is_closed() and not admire_roll.running
@@ -26,6 +26,9 @@ pub var outcome: Outcome? = none
 tested claim @saved.has_failed
   or @ledger.moves(@game.night) == @game.moves()
   or saved_game(@game.night) == @game
+
+// A reload would open the night that's showing, whatever other tabs have played.
+tested claim night_on_load() == @game.night
 
 // The pan never holds an ingredient that's been used, or is from another night.
 tested claim if @pan.wrapper is some(word) { @stall.wrappers.has(word) }
@@ -106,6 +109,8 @@ pub fn go_to(night: Night) {
   router.replace("?night={night}")
   Window.scroll_to("top")
 }
+
+fn night_on_load() -> Night { linked_night() else @ledger.last_night }
 
 fn linked_night() -> Night? { Night.of(try (try router.query("night")).to_int()) }
 
