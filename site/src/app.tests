@@ -185,7 +185,9 @@ test "a double click buys one hint" {
 test "a reload stays on this tab's night, though another tab has played since" {
   tab = open_quiet_tab("/")
   cook(tab, "PA(TEN)T")
+  tab.click("POT chapati")
   cook(open_tab("/?night=2"), "L(AT)ENT")
+  expect tab.is_focused("POT chapati") and said(tab) == "Now pick an omelet to go inside."
   tab.reload()
   expect stock(tab) == "LESS POT / IN ION"
 }

@@ -106,9 +106,11 @@ pub fn go_to(night: Night) {
   @game = saved_game(night)
   save()
   wipe_pan()
-  router.replace("?night={night}")
+  put_night_in_address()
   Window.scroll_to("top")
 }
+
+fn put_night_in_address() { router.replace("?night={@game.night}") }
 
 fn night_on_load() -> Night { linked_night() else @ledger.last_night }
 
@@ -128,6 +130,8 @@ fn save() {
 }
 
 fn follow_other_tab() {
+  // The other tab's night is now the last one played, and a reload mustn't jump to it.
+  if night_on_load() != @game.night { put_night_in_address() }
   if @ledger.moves(@game.night) == @game.moves() { return }
   @game = saved_game(@game.night)
   wipe_pan()
