@@ -191,3 +191,10 @@ test "a reload stays on this tab's night, though another tab has played since" {
   tab.reload()
   expect stock(tab) == "LESS POT / IN ION"
 }
+
+test "an arrow key after the last roll doesn't ask for another" {
+  tab = open_quiet_tab("/")
+  cook(tab, "PO(IN)T PA(TEN)T L(ION)ESS")
+  tab.press("left")
+  expect said(tab) == "LIONESS! “Webale,” says Okello."
+}
