@@ -1,4 +1,5 @@
 import test_tabs { css, open_tab, wait }
+import ./keys
 import ./player { cook, open_quiet_tab, said, stock }
 
 with test_tabs
@@ -197,4 +198,18 @@ test "an arrow key after the last roll doesn't ask for another" {
   cook(tab, "PO(IN)T PA(TEN)T L(ION)ESS")
   tab.press("left")
   expect said(tab) == "LIONESS! “Webale,” says Okello."
+}
+
+test "a shortcut that has nothing to act on leaves the page as it was" {
+  set_time_limit(120s)
+  tab = open_quiet_tab("/")
+  shortcut = each(keys.commands.map(command => command.keys))
+
+  // These feed a customer, feed the stork, and close the stall.
+  for roll in ["PO(IN)T", "LES(ION)S", "PA(TEN)T"] {
+    cook(tab, roll)
+    shown = tab.screen()
+    tab.press(shortcut)
+    expect tab.screen() == shown
+  }
 }
