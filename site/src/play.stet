@@ -47,12 +47,17 @@ pub fn pick_filling(word: Word) {
 }
 
 pub fn open_at(opening: Int) {
+  if @pan.wrapper is none { return }
   @pan.open_at(opening)
   @outcome = none
 }
 
 // A wrapper that's still shut opens at its first gap.
 pub fn move_opening(step: Int) { open_at(@pan.opening.map(opening => opening + step) else 1) }
+
+pub fn put_back() {
+  if @pan != Pan() { wipe_pan() }
+}
 
 pub fn roll_up() {
   roll = @pan.roll() else return
@@ -116,7 +121,7 @@ fn night_on_load() -> Night { linked_night() else @ledger.last_night }
 
 fn linked_night() -> Night? { Night.of(try (try router.query("night")).to_int()) }
 
-pub fn wipe_pan() {
+fn wipe_pan() {
   admire_roll.stop()
   @pan = Pan()
   @outcome = none
