@@ -1,4 +1,4 @@
-import test_tabs { css, open_tab, wait }
+import test_tabs { css, open_tab, role, wait }
 import ./keys
 import ./player { cook, open_quiet_tab, said, stock }
 
@@ -212,4 +212,11 @@ test "a shortcut that has nothing to act on leaves the page as it was" {
     tab.press(shortcut)
     expect tab.screen() == shown
   }
+}
+
+test "the keyboard can find out what the takings are" {
+  tab = open_tab("/")
+  tab.press("tab")
+  wait(1s)
+  expect tab.texts(role(:tooltip)) == ["Tonight’s takings, in shillings"]
 }
