@@ -220,3 +220,18 @@ test "the keyboard can find out what the takings are" {
   wait(1s)
   expect tab.texts(role(:tooltip)) == ["Tonight’s takings, in shillings"]
 }
+
+test "Tab reaches everything that has a tooltip, while cooking and in the review" {
+  set_time_limit(120s)
+  tab = open_tab("/")
+  if each(false, true) { tab.click("Close early") }
+  var reached = Set<Text>()
+  for _ in 0..20 {
+    tab.press("tab")
+    if tab.count(css("[data-tip]:focus")) > 0 {
+      reached.add(tab.attribute(css(":focus"), "data-tip") else panic("it has a tip"))
+    }
+  }
+
+  expect reached.size == tab.count(css("[data-tip]"))
+}
