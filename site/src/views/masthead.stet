@@ -14,7 +14,7 @@ pub view Masthead() {
 
   <header id="top">
     <h1>"Roll " <b>"One Word"</b> " in Another"</h1>
-    <span class="takings" data-tip="Tonight’s takings, in shillings">
+    <span class="takings" tabindex="0" data-tip="Tonight’s takings, in shillings">
       "USh {play.game.takings().with_commas()}"
     </span>
     <div class="controls">
