@@ -144,3 +144,15 @@ test "the calendar opens with the focus on tonight, and paging never moves the f
     expect tab.is_focused("{direction} week")
   }
 }
+
+test "one bad word in a save doesn't erase another night's best" {
+  won = `{"night":2,"moves":{},"best":12000}`
+  damaged = `{"night":3,"moves":{"hinted":["titan"]}}`
+  tab = open_tab("/")
+  tab.store(:local, "ledger", `{"entries":[` + "{won},{damaged}" + `]}`)
+  tab.reload()
+  tab.click("Close early")
+  tab.reload()
+  tab.click("Monday, week 1")
+  expect tab.texts(css(".standing"))[1] == "Everyone ate · USh 12,000"
+}
