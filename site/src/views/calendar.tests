@@ -56,9 +56,9 @@ test "a save from the first version still resumes on an invented night" {
   roll = `{"wrapper":"LENT","filling":"AM","opening":1}`
   moves = `{"rolls":[` + roll + `],"hinted":["DOUSE"],"has_closed_early":false}`
   entry = `{"night":40,"moves":` + moves + `,"best":20500}`
-  tab = open_tab("/")
+  tab = open_blank_tab()
   tab.store(:local, "ledger", `{"last_night":40,"entries":[` + entry + `]}`)
-  tab.reload()
+  tab.visit("/")
   expect stock(tab) == "DOE PATE PER PRIME RED REED RING / AT FIN FINE LAST RIM SIGN US"
   expect tab.texts(css(".meal, .hint")) == ["", "", "LAMENT", "", "D···E", "", ""]
   tab.click("Friday, week 6")
