@@ -20,6 +20,18 @@ pub fn Ledger.new() -> Ledger {
   Ledger {}
 }
 
+pub fn read_ledger(text: Str) -> Ledger? {
+  if json.try_decode<Ledger>(text) is some(whole) { return whole }
+
+  // A damaged save is read a night at a time, so that one bad night doesn't take the rest with it.
+  saved = try json.parse_object(text)
+  entries = try saved.at("entries").as_list()
+  Ledger {
+    last_night: Night.of(saved.at("last_night").as_int() else 1) else 1,
+    entries: entries.filter_map(entry => json.try_decode<Entry>(entry.json())),
+  }
+}
+
 pub fn Ledger.moves(self, night: Night) -> Moves {
   @entries.first_where(entry => entry.night == night)?.moves else Moves {}
 }

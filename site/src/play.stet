@@ -2,7 +2,7 @@
 import router
 import storage
 import ./game { Game, Serving }
-import ./ledger { Ledger }
+import ./ledger { Ledger, read_ledger }
 import ./nights { Night }
 import ./pan { Pan }
 import ./roll { Roll, Word }
@@ -10,7 +10,8 @@ import ./sound
 
 pub type Outcome = made(Serving) | undone(Roll)
 
-live saved = storage.slot("ledger", Ledger(), on.outside_change: follow_other_tab())
+live saved =
+  storage.slot("ledger", Ledger(), from_text: read_ledger, on.outside_change: follow_other_tab())
 
 pub live ledger = @saved.value
 pub var game = saved_game(night_on_load())
