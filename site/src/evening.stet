@@ -6,6 +6,9 @@ import ./stall { Stall, lost_stays_lost }
 pub type Evening { pub readonly start: Stall, pub readonly rolls: List<Roll> }
   // The evening's stock can always serve everyone.
   claim @start.can_serve_everyone() and has_fair_orders(@start)
+  // These don't rely on `has_fair_orders`, which the claim above shares with the code.
+  claim @start.orders.all_distinct(order => order)
+  claim every order in @start.orders { is_listed(order) }
   // Each ingredient comes from that stock, and is used once.
   claim @start.can_make(@rolls)
   // This doesn't rely on `competes_with`, which the claim above shares with the code.

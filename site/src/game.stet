@@ -175,6 +175,7 @@ pub fn Game.has_fed_everyone(self) -> Bool {
 
 pub fn Game.takings(self) -> Int {
   claim 0 <= result <= @possible_takings()
+  claim if @has_fed_everyone() and @hinted.is_empty() { result == @possible_takings() }
   claim result == @evening.start.orders.sum(order => if @has_served(order) {
     price + full_tip - hint_cost * @hints_for(order)
   } else {
