@@ -62,7 +62,8 @@ pub fn put_back() {
 
 pub fn roll_up() {
   roll = @pan.roll() else return
-  if @game.make(roll) and @game.servings().last() is some(serving) {
+  if @game.make(roll) {
+    serving = @game.servings().last() else panic("a roll that's made is served")
     @outcome = :made(serving)
     @pan = Pan()
     save()
