@@ -40,3 +40,18 @@ test "any game comes back from its saved text as it was" (night: Night, steps: [
     expect Game.resume(loaded.last_night, loaded.moves(night)) == game
   }
 }
+
+const sample_save = `{"last_night":2,"entries":[{"night":2,"moves":{"rolls":[{"wrapper":"LENT","filling":"AT","opening":1}],"hinted":["HEATER"]},"best":11500}]}`
+
+expect read_ledger(sample_save)?.best(2) == 11500
+
+test "a save with one character changed is refused, or can be played on and saved" (
+  at: u8,
+  character: Char,
+) {
+  place = Int(at) % sample_save.size
+  text = "{sample_save[..place]}{character}{sample_save[place + 1..]}"
+  var ledger = read_ledger(text) else return
+  ledger.record(Game.resume(2, ledger.moves(2)))
+  expect read_ledger(json.encode(ledger)) == ledger
+}
