@@ -9,13 +9,23 @@ It's a web page written in Stet. Stet's pages are experimental, and this one has
     stet prove
     stet release        # writes the site to site/dist
 
+## Open questions for the owner
+
+The brief is silent on these. Please settle the first three before a release.
+
+1. **Should seeing the answers cost anything?** Close early, show the solution and open up again, and the night still pays every tip and counts as a best. Starting over refunds hints too. Instead, a solution could cost the tips of those who are waiting, and hints could outlast starting over.
+2. **May the pan spell a rude word?** It shows whatever the player builds, listed or not, such as HIT inside STY on nights 53, 61, 153 and 313. The page could hide such words. Changing the stock would change published nights.
+3. **Is a warning enough when a tab stops saving?** If a save fails because storage is full, and then another tab saves, the first tab's later saves fail too, even once there's room. It says so, and a reload loses what it has played since. A separate save for each night would confine that to one night, but today's saves would have to be moved.
+4. **Should a player be told of a damaged save?** The nights that can't be read start afresh without a word. If the save isn't JSON with a list of entries, they all do. The old text stays in the browser, under `ledger.replaced` or `ledger.unread`.
+5. **Is the year varied enough?** Nights 155 and 267 are the same puzzle in another order, STINKY is ordered on 62 nights, and 59 clues never come up. Mending that would change published nights.
+
 ## How to play
 
 Read the clues, pick a chapati and an omelet, choose a gap between the chapati's letters, and roll it. The arrow keys move the opening, R rolls, and Escape puts both back.
 
 Some orders can be rolled two ways. HE(ATE)R and H(EAT)ER please the same customer, but the first takes the ATE that MANATEE needs. You aren't told until closing time.
 
-The first week's nights are fixed, and grow from three customers to eight. The other 51 weeks are generated from the night's number, so `?night=40` is the same puzzle for everyone. They draw on 288 clues, so words do come back. Progress is kept in the browser.
+The first week's nights are fixed, and grow from three customers to eight. The other 51 weeks are generated from the night's number, so `?night=40` is the same puzzle for everyone. The year uses 229 of the list's 288 clues, so words do come back. Progress is kept in the browser. The plain address opens the last night played, and a reload stays on the night that's showing.
 
 ## The rules
 
@@ -35,7 +45,7 @@ Decided here, where the brief is silent:
 
 ## What's proved
 
-The proofs are about plain values, and stop where the page takes over, in play.stet and the views. Those in roll, stall and evening hold for any stock, and the rest for any game on any night. They're about calls that return, so they don't say that nothing panics, except where that's said below. They also assume that a night's stock does get made, which is tested for all 364.
+The proofs are about plain values, and stop where the page takes over, in play.stet and the views. Those in roll, stall and evening hold for any stock, in which a word that's in a tray twice counts as one ingredient, and the rest for any game on any night. They're about calls that return, so they don't say that nothing panics, except where that's said below. They also assume that a night's stock does get made, which is tested for all 364.
 
 - **Rule 1.** A roll's word is its whole filling with its wrapper round it, and a letter or more on each side (roll.stet).
 - **Rule 2.** An evening's rolls all come from its stock, and no two share a wrapper or a filling (evening.stet). A roll is accepted exactly when the stall is open, its ingredients are stocked and unused, and its word is listed. One that's refused changes nothing (game.stet).
@@ -43,18 +53,18 @@ The proofs are about plain values, and stop where the page takes over, in play.s
 - **Rule 4.** The review blames a roll exactly when everyone can no longer be served. They still could at every point before that roll, and couldn't just after it. It finds that everyone ate exactly when they did (review.stet).
 - **The solution** serves everyone from the night's stock, uses no ingredient twice, and gives each roll to someone who ordered it. It keeps the player's rolls that fed someone before the mistake. If the review names someone whom an ingredient could have fed, the solution feeds them with it. Working out the review and the solution can't panic, short of running out of stack or memory (review.stet).
 - **Closing and going back.** The stall is closed exactly when the player closed it, or nobody else can be served. Going back keeps the hints, and just the rolls before the fatal one. It leaves a night that can be won, and an open stall if anyone is waiting. A new game has no rolls or hints (game.stet).
-- **Meals and money.** An order is filled by the first roll that spells it, and the stork gets the other rolls. A hint is given exactly when the stall is open, and that customer is waiting and has one left. The takings are a price and a tip, less their hints, from each customer who ate (game.stet). Hints never cost more than the tip (customer.stet).
+- **Meals and money.** An order is filled by the first roll that spells it, and the stork gets the other rolls. A hint is given exactly when the stall is open, and that customer is waiting and has one left. The takings are a price and a tip, less their hints, from each customer who ate. Feeding everyone with no hints earns all that the review calls possible (game.stet). Hints never cost more than the tip (customer.stet).
 - **Saves.** Any game's moves bring it back just as it was, and any other moves still give a game that keeps the rules (game.stet). Recording a game keeps those moves, and leaves the other nights as they were. A night's best takings never fall. They change only when everyone ate, and are then the better of the old best and tonight's (ledger.stet).
-- The pan only opens a wrapper between two letters (pan.stet).
+- **The pan** opens a wrapper between any two of its letters, and nowhere else. Its roll is the wrapper, filling and gap that it holds, and picking one ingredient leaves the other alone (pan.stet).
 
 ## What's only tested
 
 - Reading the word list. Every night has a clue and a different person for each order, and its intended number of traps or more.
 - That the nights never change. Each week has a checksum of its stock, orders and stray words, and night 40 is also read from the page.
 - That a fatal roll always took from someone, that the review leaves nobody out whom it took from, and that there was another way to roll a wanted word. These are tried on every night's opening traps, and on drawn games from the whole year.
-- That a game survives being written as JSON and read back, and that a save from the first version still loads. A save is checked as it's read, and one that can't be read gives an empty ledger.
-- That the page calls the right rule and keeps its answer, as when Start over makes a new game and leaves the best takings alone. After every event in a page test, the game has to be saved, unless saving failed, and whatever is in the pan has to be in stock (play.stet).
-- All that the page shows and does, including the review's wording and its roll number, the prices, hints, links, keys, reloads, two tabs, a damaged save and a phone's width.
+- That a game survives being written as JSON and read back, and that a save from the first version still loads. A save is checked as it's read, and a bad value in one night leaves the other nights alone. The proof that best takings never fall doesn't cover reading a save.
+- That the page calls the right rule and keeps its answer, as when Start over makes a new game and leaves the best takings alone. After every event in a page test, the game has to be saved, unless saving failed, a reload has to open the same night, and whatever is in the pan has to be in stock (play.stet).
+- All that the page shows and does, including the review's wording and its roll number, the prices, hints, links, keys, the focus, reloads, two tabs, a damaged save and a phone's width.
 
 No test can say that a clue is fair or that the tunes sound right, and nobody has listened to them.
 
