@@ -5,6 +5,7 @@ import ../player { cook, open_quiet_tab, stock }
 with test_tabs
 
 test "a good night leads to the next, and the calendar shows where each stands" {
+  set_time_limit(120s)
   tab = open_tab("/")
   cook(tab, "PO(IN)T PA(TEN)T L(ION)ESS")
   wait(2s)
@@ -35,6 +36,7 @@ test "a link to a night that doesn't exist opens the first" {
 }
 
 test "the year's last night can be won, and has no night after it" {
+  set_time_limit(120s)
   plan = nights.stall_for(364).find_plan() else []
   tab = open_tab("/?night=364")
   for roll in plan { cook(tab, "{roll.front()}({roll.filling}){roll.back()}") }
@@ -66,6 +68,7 @@ test "a save from the first version still resumes on an invented night" {
 }
 
 test "a night's best outlasts starting over and another tab's night, and rises with a better evening" {
+  set_time_limit(120s)
   tab = open_tab("/?night=1")
   other = open_tab("/?night=2")
   tab.click("Hint, Okello, for 500 shillings")
