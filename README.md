@@ -9,23 +9,13 @@ It's a web page written in Stet. Stet's pages are experimental, and this one has
     stet prove
     stet release        # writes the site to site/dist
 
-## Open questions for the owner
-
-The brief is silent on these. Please settle the first three before a release.
-
-1. **Should seeing the answers cost anything?** Close early, show the solution and open up again, and the night still pays every tip and counts as a best. Starting over refunds hints too. Instead, a solution could cost the tips of those who are waiting, and hints could outlast starting over.
-2. **May the pan spell a rude word?** It shows whatever the player builds, listed or not, such as HIT inside STY on nights 53, 61, 153 and 313. The page could hide such words. Changing the stock would change published nights.
-3. **Is a warning enough when a tab stops saving?** If a save fails because storage is full, and then another tab saves, the first tab's later saves fail too, even once there's room. It says so, and a reload loses what it has played since. A separate save for each night would confine that to one night, but today's saves would have to be moved.
-4. **Should a player be told of a damaged save?** The nights that can't be read start afresh without a word. If the save isn't JSON with a list of entries, they all do. The old text stays in the browser, under `ledger.replaced` or `ledger.unread`.
-5. **Is the year varied enough?** Nights 155 and 267 are the same puzzle in another order, STINKY is ordered on 62 nights, and 59 clues never come up. Mending that would change published nights.
-
 ## How to play
 
 Read the clues, pick a chapati and an omelet, choose a gap between the chapati's letters, and roll it. The arrow keys move the opening, R rolls, and Escape puts both back.
 
 Some orders can be rolled two ways. HE(ATE)R and H(EAT)ER please the same customer, but the first takes the ATE that MANATEE needs. You aren't told until closing time.
 
-The first week's nights are fixed, and grow from three customers to eight. The other 51 weeks are generated from the night's number, so `?night=40` is the same puzzle for everyone. The year uses 229 of the list's 288 clues, so words do come back. Progress is kept in the browser. The plain address opens the last night played, and a reload stays on the night that's showing.
+The first week's nights are fixed, and grow from three customers to eight. The other 51 weeks are generated from the night's number, so `?night=40` is the same puzzle for everyone. Progress is kept in the browser. The plain address opens the last night played, and a reload stays on the night that's showing.
 
 ## The rules
 
@@ -41,7 +31,21 @@ Decided here, where the brief is silent:
 - Every clue shows from the start, and customers can be served in any order. There's no clock. Some nights have spare ingredients.
 - A listed word that nobody's waiting for uses up its ingredients, and goes to the stork. A roll that's off the list comes undone and costs nothing. The list leaves out some rare and offensive words.
 - The stall closes when nobody else can be served, or when the player closes early. From the review, the player can go back to just before the fatal roll, see a solution, or start over.
-- A roll sells for 2,000 shillings and a tip of 1,000. A customer gives two hints, for 500 of the tip each. Going back keeps the hints, and starting over clears them. A night's best takings count only when everyone ate.
+- A roll sells for 2,000 shillings and a tip of 1,000. A customer gives two hints, for 500 of the tip each. A night's best takings count only when everyone ate, and never fall.
+- Hints stay with their night for good, and no move gives one back. Starting over restores the stock and opens the stall, but keeps the hints, even after everyone ate.
+- Showing the solution takes every remaining hint of each customer who's still hungry, and its control gives that price beforehand, if there is one. It starts out hidden in every review, and the charge is saved as it shows. Reading the review, closing early and going back are free.
+
+## Saving
+
+- Every move is saved at once. If storage is full, the player is warned and can play on, hints and solution included, but a reload loses what wasn't saved.
+- Once there's room, a tab's next move saves all that it has played, on every night, and the warning goes. What other tabs saved meanwhile is kept.
+- If two tabs played the same night, the save has the rolls of the one that saved last, the higher best, and each customer's larger number of hints. Just looking at a night isn't playing it.
+- If the page opens on a save in which any night, or the whole, can't be read, those nights start afresh, and a message says so until it's dismissed. It doesn't return once a move has been saved. The old text stays in the browser, under `ledger.replaced` or `ledger.unread`. Damage that loses no night, such as a bad number for the last night played, brings no message.
+
+## Limits
+
+- The pan spells whatever the player builds, rude or not.
+- The 364 nights stay as they were published, repeats included. Nights 155 and 267 are the same puzzle in another order, STINKY is ordered on 62 nights, and the year uses only 229 of the list's 288 clues.
 
 ## What's proved
 
