@@ -146,6 +146,12 @@ test "reading the rules leaves the pan as it was" {
   expect tab.count(css("dialog")) == 0 and said(tab) == "Now pick an omelet to go inside."
 }
 
+test "the rules say what help costs" {
+  tab = open_tab("/")
+  tab.click("How to play")
+  expect tab.has_text(css("dialog"), "Hints are never refunded")
+}
+
 test "the sound stays off once it's turned off" {
   tab = open_tab("/")
   expect tab.attribute("Sound", "aria-pressed") == "true"

@@ -31,6 +31,10 @@ pub type Game {
   claim every order in @hinted {
     @evening.start.orders.has(order) and @hinted.count(word => word == order) <= max_hints
   }
+  // No move gives back a hint that was paid for.
+  claim every method {
+    every order: Word { @hints_for(order) >= (old self).hints_for(order) }
+  }
 
 pub fn Game.new(night: Night) -> Game {
   claim result.night == night and result.evening.start == nights.stall_for(night)
@@ -131,6 +135,15 @@ pub fn Game.take_back_mistake(edit self) {
   claim @has_fed_everyone() or not @is_closed()
 
   @evening.take_back_mistake()
+  @has_closed_early = false
+}
+
+// The stock comes back and the stall opens, but hints stay with their night for good.
+pub fn Game.start_over(edit self) {
+  claim @evening.rolls.is_empty() and not @has_closed_early
+  claim @has_same_night_as(old self) and @hinted == old @hinted
+
+  @evening = Game(@night).evening
   @has_closed_early = false
 }
 

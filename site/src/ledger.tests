@@ -19,7 +19,7 @@ test "saved moves that break the rules are dropped" {
   expect game.moves() == Moves { rolls: rolls[..1], hinted: ["POINT", "POINT"] }
 }
 
-type Step = roll(u8) | hint(u8) | close | go_back
+type Step = roll(u8) | hint(u8) | close | go_back | start_over
 
 // The proof that a game resumes as it was stops at its moves, so this goes on through their JSON.
 test "any game comes back from its saved text as it was" (night: Night, steps: [Step; 16]) {
@@ -32,6 +32,7 @@ test "any game comes back from its saved text as it was" (night: Night, steps: [
       :hint(choice) => game.ask_for_hint(stall.orders[Int(choice) % stall.orders.size])
       :close => game.close_early()
       :go_back => game.take_back_mistake()
+      :start_over => game.start_over()
     }
 
     ledger.record(game)

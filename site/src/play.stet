@@ -104,7 +104,7 @@ pub fn take_back_mistake() {
 }
 
 pub fn start_over() {
-  @game = Game(@game.night)
+  @game.start_over()
   save()
   wipe_pan()
 }

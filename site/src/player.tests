@@ -1,5 +1,5 @@
 // The steps that a player takes, for the page's tests.
-import test_tabs { BrowserTab, css, open_blank_tab }
+import test_tabs { BrowserTab, css, open_blank_tab, wait }
 import ./helpers { rolled }
 
 // Sound needs Chromium, so a test of many cases is much quicker without it.
@@ -8,6 +8,14 @@ pub fn open_quiet_tab(address: Str) -> BrowserTab {
   tab.store(:local, "muted", "true")
   tab.visit(address)
   tab
+}
+
+// Opens night 1, with a save in place.
+pub fn open_saved_tab(save: Str) -> BrowserTab {
+  tab = open_blank_tab()
+  tab.store(:local, "ledger", save)
+  tab.close()
+  open_quiet_tab("/?night=1")
 }
 
 // Makes rolls such as "PA(TEN)T PO(IN)T".
@@ -21,10 +29,24 @@ pub fn cook(tab: BrowserTab, rolls: Str) {
   }
 }
 
+// Feeds everyone on night 1, and waits for the review.
+pub fn serve_monday(tab: BrowserTab) {
+  cook(tab, "PA(TEN)T L(ION)ESS PO(IN)T")
+  wait(2s)
+}
+
 pub fn said(tab: BrowserTab) -> Text { tab.texts(css(".say")).join("") }
 
 pub fn stock(tab: BrowserTab) -> Text {
   wrappers = tab.texts(css(".chapati:not([disabled])")).join(" ")
   fillings = tab.texts(css(".omelet:not([disabled])")).join(" ")
   "{wrappers} / {fillings}"
+}
+
+// Reads this week from the calendar, and shuts it again.
+pub fn standings(tab: BrowserTab) -> List<Text> {
+  tab.click(css(".controls button:first-child"))
+  week = tab.texts(css(".standing"))
+  tab.click("Back to the stall")
+  week
 }

@@ -1,6 +1,6 @@
 import test_tabs { BrowserTab, css, open_blank_tab, open_tab, wait }
 import ../nights
-import ../player { cook, open_quiet_tab, stock }
+import ../player { cook, open_quiet_tab, open_saved_tab, serve_monday, standings, stock }
 
 with test_tabs
 
@@ -67,7 +67,7 @@ test "a save from the first version still resumes on an invented night" {
   expect tab.texts(css(".standing"))[4] == "Everyone ate · USh 20,500"
 }
 
-test "a night's best outlasts starting over and another tab's night, and rises with a better evening" {
+test "a night's best outlasts starting over and another tab's night" {
   set_time_limit(120s)
   tab = open_tab("/?night=1")
   other = open_tab("/?night=2")
@@ -81,7 +81,14 @@ test "a night's best outlasts starting over and another tab's night, and rises w
     == ["Everyone ate · USh 8,500", "Started", "Fresh stock"]
   cook(tab, "PO(IN)T PA(TEN)T L(ION)ESS")
   expect other.texts(css(".standing"))[..3]
-    == ["Everyone ate · USh 9,000", "Started", "Fresh stock"]
+    == ["Everyone ate · USh 8,500", "Started", "Fresh stock"]
+}
+
+test "a best from the version that refunded hints rises with a better evening" {
+  tab = open_saved_tab(`{"entries":[{"night":1,"moves":{},"best":8500}]}`)
+  expect standings(tab)[0] == "Everyone ate · USh 8,500"
+  serve_monday(tab)
+  expect standings(tab)[0] == "Everyone ate · USh 9,000"
 }
 
 test "a link wins over the night that was played last" {

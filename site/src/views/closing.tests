@@ -1,5 +1,5 @@
 import test_tabs { css, open_tab, wait }
-import ../player { cook, said, stock }
+import ../player { cook, open_quiet_tab, said, serve_monday, stock }
 
 with test_tabs
 
@@ -113,16 +113,29 @@ test "going back keeps the hints and what they cost, even one bought after the f
   expect tab.texts(css(".takings")) == ["USh 8,000"]
 }
 
-test "starting over clears the hints, and gives back the whole tip" {
+test "starting over keeps the hints, and what they cost" {
   tab = open_tab("/")
   tab.click("Hint, Okello, for 500 shillings")
   tab.click("Close early")
   tab.click("Start over")
-  expect tab.texts(css(".hint")) == ["", "", ""]
+  expect tab.texts(css(".hint")) == ["", "L·····S", ""]
   tab.reload()
-  expect tab.texts(css(".hint")) == ["", "", ""]
+  expect tab.texts(css(".hint")) == ["", "L·····S", ""]
   cook(tab, "L(ION)ESS")
-  expect tab.texts(css(".takings")) == ["USh 3,000"]
+  expect tab.texts(css(".takings")) == ["USh 2,500"]
+}
+
+test "a hint stays with its own night, even after everyone ate" {
+  tab = open_quiet_tab("/")
+  tab.click("Hint, Okello, for 500 shillings")
+  serve_monday(tab)
+  expect tab.is_visible("You took USh 8,500 of a possible 9,000.")
+  tab.click("Start over")
+  expect tab.texts(css(".hint")) == ["", "L·····S", ""]
+  serve_monday(tab)
+  expect tab.is_visible("You took USh 8,500 of a possible 9,000.")
+  tab.click("Open on Tuesday")
+  expect tab.texts(css(".hint")) == ["", "", "", ""]
 }
 
 test "the list numbers the rolls as the verdict does, and the stork counts only its own" {

@@ -24,7 +24,7 @@ pub view Help(on.close) {
       <li>
         "The stock can always serve everyone. If it stops being able to, the closing review names the roll that did it."
       </li>
-      <li>"A hint comes out of that customer’s tip."</li>
+      <li>"A hint comes out of that customer’s tip. Hints are never refunded, even if you start over."</li>
     </ul>
     <div class="wide-only"><shortcuts.Sheet commands={keys.commands}/></div>
     <footer><button class="primary" on.click={on.close()}>"Back to the stall"</button></footer>
