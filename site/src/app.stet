@@ -18,7 +18,7 @@ view Page() {
       </div>
     </div>
     <div class="worktop">
-      // Each night has its own review, so its solution starts out hidden.
+      // Each night has its own review, which takes the focus as it appears.
       if play.is_reviewing { <Closing key={play.game.night}/> } else { <Counter/> }
     </div>
   </main>

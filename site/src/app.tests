@@ -150,6 +150,8 @@ test "the rules say what help costs" {
   tab = open_tab("/")
   tab.click("How to play")
   expect tab.has_text(css("dialog"), "Hints are never refunded")
+  expect tab.has_text(css("dialog"), "every remaining hint of each customer who’s still hungry")
+  expect tab.has_text(css("dialog"), "the solution costs 500 shillings for each of those hints.")
 }
 
 test "the sound stays off once it's turned off" {

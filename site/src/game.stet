@@ -111,6 +111,33 @@ pub fn Game.ask_for_hint(edit self, order: Word) {
   }
 }
 
+pub fn Game.solution_price(self) -> Int {
+  claim result == @evening.start.orders.sum(order => if @has_served(order) {
+    0
+  } else {
+    hint_cost * (max_hints - @hints_for(order))
+  })
+
+  @customers().sum(it => it.hints_left() * hint_cost)
+}
+
+// Seeing the solution counts as taking every remaining hint of each customer who's still hungry.
+pub fn Game.pay_for_solution(edit self) {
+  claim every order: Word {
+    @hints_for(order) == if @is_hungry(order) { max_hints } else { (old self).hints_for(order) }
+  }
+
+  claim @night == old @night
+    and @evening == old @evening
+    and @has_closed_early == old @has_closed_early
+
+  // It costs what was quoted, just once, and none of that comes from those who have eaten.
+  claim (@hinted.size - old @hinted.size) * hint_cost == old @solution_price()
+  claim @solution_price() == 0 and @takings() == old @takings()
+
+  @hinted += @customers().flat_map(it => List.filled(it.hints_left(), it.order))
+}
+
 pub fn Game.is_closed(self) -> Bool {
   claim result == (@has_closed_early or not @evening.start.can_serve_another(@evening.rolls))
 
@@ -215,11 +242,14 @@ spec fn Game.has_served(self, order: Word) -> Bool {
   any roll in @evening.rolls { roll.spells(order) }
 }
 
+spec fn Game.is_hungry(self, order: Word) -> Bool {
+  @evening.start.orders.has(order) and not @has_served(order)
+}
+
 spec fn Game.hints_for(self, order: Word) -> Int { @hinted.count(word => word == order) }
 
 spec fn Game.would_give_hint(self, order: Word) -> Bool {
-  is_waiting = @evening.start.orders.has(order) and not @has_served(order)
-  not @is_closed() and is_waiting and @hints_for(order) < max_hints
+  not @is_closed() and @is_hungry(order) and @hints_for(order) < max_hints
 }
 
 // A customer's meal is the first roll that spelled their order.

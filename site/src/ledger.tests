@@ -19,7 +19,7 @@ test "saved moves that break the rules are dropped" {
   expect game.moves() == Moves { rolls: rolls[..1], hinted: ["POINT", "POINT"] }
 }
 
-type Step = roll(u8) | hint(u8) | close | go_back | start_over
+type Step = roll(u8) | hint(u8) | close | go_back | start_over | see_solution
 
 // The proof that a game resumes as it was stops at its moves, so this goes on through their JSON.
 test "any game comes back from its saved text as it was" (night: Night, steps: [Step; 16]) {
@@ -33,6 +33,7 @@ test "any game comes back from its saved text as it was" (night: Night, steps: [
       :close => game.close_early()
       :go_back => game.take_back_mistake()
       :start_over => game.start_over()
+      :see_solution => game.pay_for_solution()
     }
 
     ledger.record(game)

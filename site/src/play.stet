@@ -23,6 +23,11 @@ pub var pan = Pan()
 // What came of the latest roll, until the cook next touches the pan.
 pub var outcome: Outcome? = none
 
+pub var shows_solution = false
+
+// The solution never shows unpaid, and isn't left open for the next review.
+tested claim if @shows_solution { @is_reviewing and @game.solution_price() == 0 }
+
 // A reload would lose nothing, whichever handler ran last. The last case is for a stale save.
 tested claim @saved.has_failed
   or @ledger.moves(@game.night) == @game.moves()
@@ -57,7 +62,7 @@ pub fn open_at(opening: Int) {
 pub fn move_opening(step: Int) { open_at(@pan.opening.map(opening => opening + step) else 1) }
 
 pub fn put_back() {
-  if @pan != Pan() { wipe_pan() }
+  if @pan != Pan() { wipe_worktop() }
 }
 
 pub fn roll_up() {
@@ -94,25 +99,33 @@ pub fn ask_for_hint(order: Word) {
 pub fn close_early() {
   @game.close_early()
   save()
-  wipe_pan()
+  wipe_worktop()
+}
+
+pub fn toggle_solution() {
+  @shows_solution = not @shows_solution
+  if @shows_solution {
+    @game.pay_for_solution()
+    save()
+  }
 }
 
 pub fn take_back_mistake() {
   @game.take_back_mistake()
   save()
-  wipe_pan()
+  wipe_worktop()
 }
 
 pub fn start_over() {
   @game.start_over()
   save()
-  wipe_pan()
+  wipe_worktop()
 }
 
 pub fn go_to(night: Night) {
   @game = saved_game(night)
   save()
-  wipe_pan()
+  wipe_worktop()
   put_night_in_address()
   Window.scroll_to("top")
 }
@@ -123,10 +136,11 @@ fn night_on_load() -> Night { linked_night() else @ledger.last_night }
 
 fn linked_night() -> Night? { Night.of(try (try router.query("night")).to_int()) }
 
-fn wipe_pan() {
+fn wipe_worktop() {
   admire_roll.stop()
   @pan = Pan()
   @outcome = none
+  @shows_solution = false
 }
 
 fn saved_game(night: Night) -> Game { Game.resume(night, @ledger.moves(night)) }
@@ -141,5 +155,5 @@ fn follow_other_tab() {
   if night_on_load() != @game.night { put_night_in_address() }
   if @ledger.moves(@game.night) == @game.moves() { return }
   @game = saved_game(@game.night)
-  wipe_pan()
+  wipe_worktop()
 }

@@ -116,7 +116,7 @@ fn play_until(tab: BrowserTab, night: Int, stage: Stage) {
 
   if stage is :closed_early | :lost {
     wait(2s)
-    tab.click("Show a way to serve everyone")
+    tab.click(css("summary"))
   }
 }
 

@@ -47,14 +47,24 @@ pub view Closing() {
       <h3>"Your rolls"</h3>
       if play.game.evening.rolls.is_empty() { <p>"The pan stayed empty."</p> }
       <Servings servings={play.game.servings()} fatal_at={@fatal_at}/>
-      if @hungry > 0 {
-        <details>
-          <summary>"Show a way to serve everyone"</summary>
-          <Servings servings={review.solution(play.game)} fatal_at={none}/>
-        </details>
-      }
+      if @hungry > 0 { <Solution/> }
     </div>
   </section>
+}
+
+// The answers stay out of the page until they're paid for, since a browser's Find would open them.
+view Solution() {
+  live price = play.game.solution_price()
+
+  <details open={play.shows_solution}>
+    <summary on.click.prevent={play.toggle_solution()}>
+      "Show a way to serve everyone"
+      if @price > 0 { " −{@price.with_commas()}" }
+    </summary>
+    if play.shows_solution {
+      <Servings servings={review.solution(play.game)} fatal_at={none}/>
+    }
+  </details>
 }
 
 view Servings(servings: [Serving], fatal_at: Int?) {

@@ -1,5 +1,5 @@
 import test_tabs { css, open_tab, wait }
-import ../player { cook, open_quiet_tab, said, serve_monday, stock }
+import ../player { cook, open_quiet_tab, open_saved_tab, said, serve_monday, standings, stock }
 
 with test_tabs
 
@@ -33,7 +33,7 @@ test "the solution and going back both keep the rolls that did no harm" {
   cook(tab, "L(ION)ESS PO(TEN)T")
   wait(2s)
   expect tab.texts(css(".hungry .name")) == ["Nakato", "Amina"]
-  tab.click("Show a way to serve everyone")
+  tab.click("Show a way to serve everyone −2,000")
   expect tab.texts(css("details .recipe")) == ["ION in LESS", "TEN in PAT", "IN in POT"]
   tab.click("Go back to before roll 2")
   expect stock(tab) == "PAT POT / IN TEN"
@@ -151,7 +151,7 @@ test "a solution is offered when one customer is left, and no roll is to blame" 
   tab = open_tab("/")
   cook(tab, "PO(IN)T PA(TEN)T")
   tab.click("Close early")
-  tab.click("Show a way to serve everyone")
+  tab.click("Show a way to serve everyone −1,000")
   expect tab.texts(css("details .rolled")) == ["POINT", "PATENT", "LIONESS"]
   expect tab.texts(css("details .eater")) == ["Amina", "Nakato", "Okello"]
 }
@@ -169,10 +169,97 @@ test "asking for one night's solution doesn't give away another's" {
   tab.click("Close early")
   tab.visit("/?night=1")
   tab.click("Close early")
-  tab.click("Show a way to serve everyone")
+  tab.click("Show a way to serve everyone −3,000")
   expect tab.texts(css("details .rolled")) == ["PATENT", "LIONESS", "POINT"]
   tab.click("Monday, week 1")
   tab.click(css(".day b", text: "Tuesday"))
   expect tab.is_visible("4 customers went hungry")
   expect tab.texts(css("details .rolled")) == []
+}
+
+test "the solution takes every hint of everyone who's hungry" {
+  tab = open_quiet_tab("/")
+  tab.click("Close early")
+  tab.click("Show a way to serve everyone −3,000")
+  tab.click("Open up again")
+  expect tab.texts(css(".hint")) == ["PATENT", "LIONESS", "POINT"] and tab.count(css(".ask")) == 0
+  serve_monday(tab)
+  expect tab.is_visible("You took USh 6,000 of a possible 9,000.")
+  expect standings(tab)[0] == "Everyone ate · USh 6,000"
+}
+
+test "the solution costs only the hints that are left, and a reload hides it but keeps the charge" {
+  tab = open_quiet_tab("/")
+  cook(tab, "PA(TEN)T")
+  tab.click("Hint, Okello, for 500 shillings")
+  tab.click("Close early")
+  tab.click("Show a way to serve everyone −1,500")
+  expect tab.texts(css("details .rolled")) == ["PATENT", "LIONESS", "POINT"]
+  tab.reload()
+  expect tab.texts(css("summary, details .rolled")) == ["Show a way to serve everyone"]
+  tab.click("Open up again")
+  cook(tab, "L(ION)ESS PO(IN)T")
+  wait(2s)
+  expect tab.is_visible("You took USh 7,000 of a possible 9,000.")
+}
+
+test "those who ate lose nothing to the solution, even if the fatal roll fed them" {
+  (looks, takings) = each((true, "USh 11,000"), (false, "USh 12,000"))
+  tab = open_quiet_tab("/?night=2")
+  cook(tab, "HE(ATE)R P(ITCH)ER L(AT)ENT")
+  wait(2s)
+  expect tab.texts(css(".hungry .name, summary"))
+    == ["Akello", "Show a way to serve everyone −1,000"]
+  if looks { tab.click(css("summary")) }
+  expect tab.is_visible("You took USh 9,000 of a possible 12,000.")
+  expect tab.has_text(css(".verdict"), "Roll 1, ATE in HER,")
+  tab.click("Go back to before roll 1")
+  cook(tab, "H(EAT)ER P(ITCH)ER L(AT)ENT MAN(ATE)E")
+  expect tab.texts(css(".takings")) == [takings]
+}
+
+test "a best from when the solution was free outlasts paying for it" {
+  tab = open_saved_tab(
+    `{"last_night":1,"entries":[{"night":1,"moves":{"rolls":[{"wrapper":"PAT","filling":"TEN","opening":2},{"wrapper":"LESS","filling":"ION","opening":1},{"wrapper":"POT","filling":"IN","opening":2}],"hinted":[],"has_closed_early":false},"best":9000}]}`
+  )
+  expect tab.is_visible("You took USh 9,000 of a possible 9,000.")
+  tab.click("Start over")
+  tab.click("Close early")
+  tab.click("Show a way to serve everyone −3,000")
+  tab.click("Start over")
+  serve_monday(tab)
+  expect tab.is_visible("You took USh 6,000 of a possible 9,000.")
+  expect standings(tab)[0] == "Everyone ate · USh 9,000"
+}
+
+test "a solution that's paid for starts out hidden in the next review, and is free to see" {
+  tab = open_quiet_tab("/")
+  tab.click("Close early")
+  tab.click("Show a way to serve everyone −3,000")
+  tab.click(each("Open up again", "Start over"))
+  tab.click("Close early")
+  expect tab.texts(css("details .rolled")) == []
+  tab.click("Show a way to serve everyone")
+  expect tab.texts(css("details .rolled")) == ["PATENT", "LIONESS", "POINT"]
+}
+
+test "the keyboard shows the solution, and hides it again" {
+  tab = open_quiet_tab("/")
+  tab.click("Close early")
+  tab.press_in("Show a way to serve everyone −3,000", "enter")
+  expect tab.texts(css("details .rolled")) == ["PATENT", "LIONESS", "POINT"]
+  tab.press("enter")
+  expect tab.texts(css("summary, details .rolled")) == ["Show a way to serve everyone"]
+}
+
+test "the solution is hidden when another tab's save leaves someone else hungry" {
+  tab = open_quiet_tab("/")
+  cook(tab, "PA(TEN)T L(ION)ESS")
+  tab.click("Close early")
+  tab.click("Show a way to serve everyone −1,000")
+
+  // The other tab has started over and closed early, and this one hears of both at once.
+  moves = `{"hinted":["POINT","POINT"],"has_closed_early":true}`
+  tab.store(:local, "ledger", `{"entries":[{"night":1,"moves":` + moves + `}]}`)
+  expect tab.texts(css("summary, details .rolled")) == ["Show a way to serve everyone −2,000"]
 }

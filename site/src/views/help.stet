@@ -1,5 +1,6 @@
 import widgets/dialog
 import widgets/shortcuts
+import ../customer { hint_cost }
 import ../keys
 import ../roll { Roll }
 import ./rolled { Rolled }
@@ -25,6 +26,9 @@ pub view Help(on.close) {
         "The stock can always serve everyone. If it stops being able to, the closing review names the roll that did it."
       </li>
       <li>"A hint comes out of that customer’s tip. Hints are never refunded, even if you start over."</li>
+      <li>
+        "Showing a way to serve everyone takes every remaining hint of each customer who’s still hungry, so the solution costs {hint_cost} shillings for each of those hints."
+      </li>
     </ul>
     <div class="wide-only"><shortcuts.Sheet commands={keys.commands}/></div>
     <footer><button class="primary" on.click={on.close()}>"Back to the stall"</button></footer>
