@@ -37,6 +37,8 @@ pub fn serve_monday(tab: BrowserTab) {
 
 pub fn said(tab: BrowserTab) -> Text { tab.texts(css(".say")).join("") }
 
+pub fn meals(tab: BrowserTab) -> List<Text> { tab.texts(css(".meal")) }
+
 pub fn stock(tab: BrowserTab) -> Text {
   wrappers = tab.texts(css(".chapati:not([disabled])")).join(" ")
   fillings = tab.texts(css(".omelet:not([disabled])")).join(" ")
