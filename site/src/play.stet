@@ -28,10 +28,8 @@ pub var shows_solution = false
 // The solution never shows unpaid, and isn't left open for the next review.
 tested claim if @shows_solution { @is_reviewing and @game.solution_price() == 0 }
 
-// A reload would lose nothing, whichever handler ran last. The last case is for a stale save.
-tested claim @saved.has_failed
-  or @ledger.moves(@game.night) == @game.moves()
-  or saved_game(@game.night) == @game
+// Every move is in the ledger, even after a save has failed. The last case is for a stale save.
+tested claim @ledger.moves(@game.night) == @game.moves() or saved_game(@game.night) == @game
 
 // A reload would open the night that's showing, whatever other tabs have played.
 tested claim night_on_load() == @game.night
