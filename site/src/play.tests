@@ -1,4 +1,4 @@
-import test_tabs { role }
+import test_tabs { css, role }
 import ./player { cook, meals, open_quiet_tab, serve_monday, standings }
 
 with test_tabs
@@ -14,4 +14,20 @@ test "once there's room, a move saves the night before too" {
   expect tab.count(role(:alert)) == 0
   tab.reload()
   expect meals(tab) == ["LATENT"] and standings(tab)[0] == "Everyone ate · USh 9,000"
+}
+
+test "once there's room, a tab saves again, though another has saved meanwhile" {
+  first = open_quiet_tab(each("/?night=1", "/"))
+  second = open_quiet_tab("/?night=2")
+  first.set_storage_full(true)
+  cook(first, "PA(TEN)T")
+  expect first.count(role(:alert)) == 1
+  first.set_storage_full(false)
+  cook(second, "L(AT)ENT")
+  cook(first, "L(ION)ESS PO(IN)T")
+  expect first.count(role(:alert)) == 0
+  first.reload()
+  second.reload()
+  expect standings(first)[0] == "Everyone ate · USh 9,000" and meals(second) == ["LATENT"]
+  expect first.texts(css(".closing h2")) == ["Everyone ate!"]
 }
