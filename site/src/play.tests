@@ -31,3 +31,18 @@ test "once there's room, a tab saves again, though another has saved meanwhile" 
   expect standings(first)[0] == "Everyone ate · USh 9,000" and meals(second) == ["LATENT"]
   expect first.texts(css(".closing h2")) == ["Everyone ate!"]
 }
+
+test "a tab that slept through another's save keeps its own roll, and takes the other's hints" {
+  tab = open_quiet_tab("/")
+  cook(tab, "PA(TEN)T PO(IN)T")
+  monday = `{"night":1,"moves":{"hinted":["LIONESS"]}}`
+  tuesday = `{"night":2,"moves":{},"best":12000}`
+  tab.store(:local, "ledger", `{"entries":[` + "{monday},{tuesday}" + `]}`, is_heard: false)
+  cook(tab, "L(ION)ESS")
+  for _ in 0..2 {
+    expect meals(tab) == ["PATENT", "LIONESS", "POINT"]
+    expect tab.texts(css(".takings")) == ["USh 8,500"]
+    expect standings(tab)[..2] == ["Everyone ate · USh 8,500", "Everyone ate · USh 12,000"]
+    tab.reload()
+  }
+}
