@@ -1,0 +1,139 @@
+// Two tabs play Monday and Tuesday while storage fills and empties, beside a model of the rules.
+import test_tabs { BrowserTab, css, role, wait }
+import ./helpers { rolled }
+import ./ledger { Ledger, read_ledger }
+import ./player { cook, meals, open_quiet_tab }
+
+with test_tabs
+
+table Day | night: Int | title: Str | rolls: List<Text> {
+  monday  | 1          | "Monday"   | ["PA(TEN)T", "L(ION)ESS", "PO(IN)T"]
+  tuesday | 2          | "Tuesday"  | ["H(EAT)ER", "P(ITCH)ER", "L(AT)ENT", "MAN(ATE)E"]
+}
+
+type Move = roll | serve_the_rest | hint | see_solution | start_over
+type Act = play(Move) | choose(Day) | reload
+data Step { is_second_tab: Bool, is_full: Bool, act: Act }
+
+// Customers are fed in the queue's order, and `hints` has a number for each place in it.
+data Standing { fed: Int = 0, hints: List<Int> = [0, 0, 0, 0], best: Int = 0 }
+type Book = Map<Day, Standing>
+data Cook { tab: BrowserTab, day: Day = :monday, unsaved: Book = Map(), is_warned: Bool = false }
+
+test "whatever two tabs play, a move saves all of it once there's room" (steps: [Step; 10]) {
+  set_time_limit(120s)
+  play_out(steps)
+}
+
+test "on one night, the last tab's rolls are kept, with the higher best and the larger hints" {
+  saves_last = each(false, true)
+  play_out([
+    Step { is_second_tab: false, is_full: true, act: :play(:hint) },
+    Step { is_second_tab: false, is_full: true, act: :play(:serve_the_rest) },
+    Step { is_second_tab: true, is_full: true, act: :play(:roll) },
+    Step { is_second_tab: true, is_full: true, act: :play(:see_solution) },
+    Step { is_second_tab: not saves_last, is_full: false, act: :choose(:monday) },
+    Step { is_second_tab: saves_last, is_full: false, act: :choose(:tuesday) },
+  ])
+}
+
+test "a night that a tab only looked at doesn't replace another tab's rolls" {
+  play_out([
+    Step { is_second_tab: false, is_full: true, act: :choose(:monday) },
+    Step { is_second_tab: false, is_full: true, act: :choose(:tuesday) },
+    Step { is_second_tab: true, is_full: false, act: :play(:roll) },
+    Step { is_second_tab: false, is_full: false, act: :play(:roll) },
+  ])
+}
+
+fn play_out(steps: [Step]) {
+  var cooks = List.filled_by(2, _ => Cook { tab: open_quiet_tab("/?night=1") })
+  var stored: Book = Map()
+  for step in steps {
+    cooks[0].tab.set_storage_full(step.is_full)
+    cooks[if step.is_second_tab { 1 } else { 0 }].act(step, edit stored)
+    expect_stored(cooks[0].tab, stored)
+    for each_cook in cooks { each_cook.expect_shown(stored) }
+  }
+}
+
+fn Cook.act(edit self, step: Step, edit stored: Book) {
+  match step.act {
+    :play(move) => @unsaved[@day] = make(@tab, @day, move, @sees(@day, stored))
+    :choose(day) => {
+      @tab.click("{@day.title}, week 1")
+      @tab.click(css(".day b", text: day.title))
+      @day = day
+    }
+    :reload => {
+      @tab.reload()
+      @unsaved = Map()
+      @is_warned = false
+      return
+    }
+  }
+
+  @is_warned = step.is_full
+  if step.is_full { return }
+  for day in Day.all { stored[day] = @sees(day, stored) }
+  @unsaved = Map()
+}
+
+fn Cook.sees(self, day: Day, stored: Book) -> Standing {
+  theirs = stored.get(day) else Standing {}
+  mine = @unsaved.get(day) else return theirs
+  Standing {
+    fed: mine.fed,
+    hints: List.filled_by(4, place => max(mine.hints[place], theirs.hints[place])),
+    best: max(mine.best, theirs.best),
+  }
+}
+
+// Makes the move in the tab, and returns where the night should then stand.
+fn make(tab: BrowserTab, day: Day, move: Move, before: Standing) -> Standing {
+  var now = before
+  everyone = day.rolls.size
+  if now.fed == everyone or move == :start_over {
+    if now.fed < everyone { tab.click("Close early") }
+    tab.click("Start over")
+    now.fed = 0
+  } else if move == :see_solution {
+    tab.click("Close early")
+    tab.click(css("summary"))
+    tab.click("Open up again")
+    for place in now.fed..everyone { now.hints[place] = 2 }
+  } else if move == :hint and now.hints[now.fed] < 2 {
+    tab.click(css(".customer:nth-child({now.fed + 1}) .ask"))
+    now.hints[now.fed] += 1
+  } else {
+    now.fed = if move == :serve_the_rest { everyone } else { now.fed + 1 }
+    cook(tab, day.rolls[before.fed..now.fed].join(" "))
+    if now.fed == everyone {
+      now.best = max(now.best, 3000 * everyone - 500 * now.hints.sum())
+    }
+  }
+
+  wait(2s)
+  now
+}
+
+fn expect_stored(tab: BrowserTab, stored: Book) {
+  save = read_ledger(tab.stored(:local, "ledger") else "") else Ledger()
+  for day in Day.all {
+    standing = stored.get(day) else Standing {}
+    moves = save.moves(day.night)
+    expect moves.rolls == day.rolls[..standing.fed].map(text => rolled(text))
+    expect (save.best(day.night) else 0) == standing.best
+    for place, text in day.rolls {
+      expect moves.hinted.count(order => order == rolled(text).word()) == standing.hints[place]
+    }
+  }
+}
+
+fn Cook.expect_shown(self, stored: Book) {
+  standing = @sees(@day, stored)
+  expect @tab.count(role(:alert)) == if @is_warned { 1 } else { 0 }
+  expect meals(@tab) == @day.rolls[..standing.fed].map(text => rolled(text).word())
+  offers = standing.hints[standing.fed..@day.rolls.size].filter(hints => hints < 2)
+  expect @tab.texts(css(".ask")) == offers.map(hints => "{["Hint", "Tell me"][hints]} −500")
+}
