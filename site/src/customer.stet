@@ -14,7 +14,9 @@ pub data Customer { key order: Word, person: Person, meal: Roll?, hints: Hints }
 
 pub fn Customer.can_hint(self) -> Bool { @hints_left() > 0 }
 
-pub fn Customer.hints_left(self) -> Hints { if @meal is none { max_hints - @hints } else { 0 } }
+pub fn Customer.hints_left(self) -> Hints {
+  if @meal is none { max_hints - @hints } else { 0 }
+}
 
 // The first hint gives the word's two ends, and the second gives all of it.
 pub fn Customer.hint(self) -> Text? {

@@ -14,6 +14,29 @@ pub data Serving { roll: Roll, eater: Person? }
 pub data Moves { rolls: List<Roll> = [], hinted: List<Word> = [], has_closed_early: Bool = false }
 pub Moves is Json
 
+// Each customer has the larger of their two numbers of hints.
+pub fn Moves.with_hints_of(self, other: Moves) -> Moves {
+  claim result.rolls == @rolls and result.has_closed_early == @has_closed_early
+  claim every order: Word {
+    result.hints_for(order) == max(@hints_for(order), other.hints_for(order))
+  }
+
+  claim if @has_hints_of(other) { result == self }
+
+  var merged = self
+  for order in other.hinted {
+    if merged.hints_for(order) < other.hints_for(order) { merged.hinted.push(order) }
+  }
+
+  merged
+}
+
+pub fn Moves.hints_for(self, order: Word) -> Int { @hinted.count(word => word == order) }
+
+pub spec fn Moves.has_hints_of(self, other: Moves) -> Bool {
+  every order: Word { @hints_for(order) >= other.hints_for(order) }
+}
+
 pub type Game {
   pub readonly night: Night,
   pub readonly evening: Evening,
@@ -32,9 +55,7 @@ pub type Game {
     @evening.start.orders.has(order) and @hinted.count(word => word == order) <= max_hints
   }
   // No move gives back a hint that was paid for.
-  claim every method {
-    every order: Word { @hints_for(order) >= (old self).hints_for(order) }
-  }
+  claim every method { @moves().has_hints_of(old @moves()) }
 
 pub fn Game.new(night: Night) -> Game {
   claim result.night == night and result.evening.start == nights.stall_for(night)

@@ -9,6 +9,10 @@ Entry is Json
 
 pub type Ledger { pub readonly last_night: Night = 1, entries: List<Entry> = [] }
   claim every method { keeps_best_takings(old self, self) }
+  // No night loses a hint that was paid for.
+  claim every method {
+    every night: Night { @moves(night).has_hints_of((old self).moves(night)) }
+  }
 
 pub Ledger is Json
 
@@ -43,7 +47,7 @@ pub fn Ledger.best(self, night: Night) -> Int? {
 
 pub fn Ledger.record(edit self, game: Game) {
   spec best_before = old @best(game.night)
-  claim @last_night == game.night and @moves(game.night) == game.moves()
+  claim @moves(game.night) == game.moves().with_hints_of(old @moves(game.night))
   claim if game.has_fed_everyone() {
     @best(game.night) == max(best_before else 0, game.takings())
   } else {
@@ -57,11 +61,51 @@ pub fn Ledger.record(edit self, game: Game) {
     }
   }
 
-  var best = @best(game.night)
-  if game.has_fed_everyone() { best = max(best else 0, game.takings()) }
-  @entries.retain(entry => entry.night != game.night)
-  @entries.push(Entry { night: game.night, moves: game.moves(), best })
-  @last_night = game.night
+  @enter(game.night, game.moves(), if game.has_fed_everyone() { game.takings() } else { none })
+}
+
+// Adds the nights that were played in another ledger, whose rolls replace this one's.
+pub fn Ledger.merge(edit self, later: Ledger) {
+  claim every night: Night {
+    @best(night) == higher((old self).best(night), later.best(night))
+  }
+
+  claim every night: Night {
+    @moves(night)
+      == if later.entries.any(entry => entry.night == night) {
+        later.moves(night).with_hints_of((old self).moves(night))
+      } else {
+        (old self).moves(night)
+      }
+  }
+
+  for entry in later.entries { @enter(entry.night, entry.moves, entry.best) }
+}
+
+pub fn Ledger.visit(edit self, night: Night) {
+  claim @last_night == night and @entries == old @entries
+
+  @last_night = night
+}
+
+fn Ledger.enter(edit self, night: Night, moves: Moves, best: Int?) {
+  entry = Entry {
+    night,
+    moves: moves.with_hints_of(@moves(night)),
+    best: higher(@best(night), best),
+  }
+
+  @entries.retain(other => other.night != night)
+  @entries.push(entry)
+}
+
+fn higher(one: Int?, other: Int?) -> Int? {
+  claim result == one or result == other
+  claim if one is some(least) { result is some(best) and best >= least }
+  claim if other is some(least) { result is some(best) and best >= least }
+
+  first = one else return other
+  max(first, other else first)
 }
 
 // No night's best takings fall, or are forgotten.

@@ -37,6 +37,7 @@ test "any game comes back from its saved text as it was" (night: Night, steps: [
     }
 
     ledger.record(game)
+    ledger.visit(night)
     loaded = json.decode<Ledger>(json.encode(ledger))
     expect loaded == ledger and read_ledger(json.encode(ledger)) == ledger
     expect Game.resume(loaded.last_night, loaded.moves(night)) == game

@@ -10,10 +10,23 @@ import ./sound
 
 pub type Outcome = made(Serving) | undone(Roll)
 
-live saved =
-  storage.slot("ledger", Ledger(), from_text: read_ledger, on.outside_change: follow_other_tab())
+const save_key = "ledger"
 
-pub live ledger = @saved.value
+// The slot only writes, since one whose save has failed stops reading what other tabs save.
+live saved = storage.slot(save_key, Ledger(), from_text: read_ledger)
+live other_tabs = storage.watch(save_key, on.outside_change: follow_other_tab())
+var stored_text = Storage.get(:local, save_key)
+live stored = read_ledger(@stored_text else "") else Ledger()
+
+// The nights that this tab has played since a save last worked.
+var unsaved = Ledger()
+
+pub live ledger = {
+  var all = @stored
+  all.merge(@unsaved)
+  all
+}
+
 pub var game = saved_game(night_on_load())
 pub live stall = @game.evening.stall()
 pub live customers = @game.customers()
@@ -30,6 +43,9 @@ tested claim if @shows_solution { @is_reviewing and @game.solution_price() == 0 
 
 // Every move is in the ledger, even after a save has failed. The last case is for a stale save.
 tested claim @ledger.moves(@game.night) == @game.moves() or saved_game(@game.night) == @game
+
+// Nothing waits to be saved unless the latest try failed.
+tested claim if not @saved.has_failed { @unsaved == Ledger() }
 
 // A reload would open the night that's showing, whatever other tabs have played.
 tested claim night_on_load() == @game.night
@@ -121,8 +137,9 @@ pub fn start_over() {
 }
 
 pub fn go_to(night: Night) {
+  read_storage()
   @game = saved_game(night)
-  save()
+  write_storage()
   wipe_worktop()
   put_night_in_address()
   Window.scroll_to("top")
@@ -130,7 +147,7 @@ pub fn go_to(night: Night) {
 
 fn put_night_in_address() { router.replace("?night={@game.night}") }
 
-fn night_on_load() -> Night { linked_night() else @ledger.last_night }
+fn night_on_load() -> Night { linked_night() else @stored.last_night }
 
 fn linked_night() -> Night? { Night.of(try (try router.query("night")).to_int()) }
 
@@ -144,11 +161,27 @@ fn wipe_worktop() {
 fn saved_game(night: Night) -> Game { Game.resume(night, @ledger.moves(night)) }
 
 fn save() {
-  latest = @game
-  @saved.change(it => it.record(latest))
+  // A tab that was asleep may not have heard of another's save, or of the hints in it.
+  read_storage()
+  moves = @game.moves().with_hints_of(@ledger.moves(@game.night))
+  if moves != @game.moves() { @game = Game.resume(@game.night, moves) }
+  @unsaved.record(@game)
+  write_storage()
+}
+
+fn read_storage() { @stored_text = Storage.get(:local, save_key) }
+
+fn write_storage() {
+  var latest = copy @ledger
+  latest.visit(@game.night)
+  @saved.set(latest)
+  if not @saved.has_failed { @unsaved = Ledger() }
+  read_storage()
 }
 
 fn follow_other_tab() {
+  read_storage()
+
   // The other tab's night is now the last one played, and a reload mustn't jump to it.
   if night_on_load() != @game.night { put_night_in_address() }
   if @ledger.moves(@game.night) == @game.moves() { return }

@@ -46,6 +46,14 @@ test "a night that a tab only looked at doesn't replace another tab's rolls" {
   ])
 }
 
+test "choosing tonight again on full storage loses nothing" {
+  play_out([
+    Step { is_second_tab: false, is_full: false, act: :play(:roll) },
+    Step { is_second_tab: false, is_full: true, act: :choose(:monday) },
+    Step { is_second_tab: false, is_full: true, act: :reload },
+  ])
+}
+
 fn play_out(steps: [Step]) {
   var cooks = List.filled_by(2, _ => Cook { tab: open_quiet_tab("/?night=1") })
   var stored: Book = Map()
@@ -58,6 +66,7 @@ fn play_out(steps: [Step]) {
 }
 
 fn Cook.act(edit self, step: Step, edit stored: Book) {
+  size_before = stored_text(@tab).size
   match step.act {
     :play(move) => @unsaved[@day] = make(@tab, @day, move, @sees(@day, stored))
     :choose(day) => {
@@ -73,8 +82,10 @@ fn Cook.act(edit self, step: Step, edit stored: Book) {
     }
   }
 
-  @is_warned = step.is_full
-  if step.is_full { return }
+  // Full storage still takes a save that needs no more room than the last.
+  @is_warned = step.is_full and @tab.count(role(:alert)) > 0
+  if @is_warned { return }
+  expect not step.is_full or stored_text(@tab).size <= size_before
   for day in Day.all { stored[day] = @sees(day, stored) }
   @unsaved = Map()
 }
@@ -117,8 +128,10 @@ fn make(tab: BrowserTab, day: Day, move: Move, before: Standing) -> Standing {
   now
 }
 
+fn stored_text(tab: BrowserTab) -> Text { tab.stored(:local, "ledger") else "" }
+
 fn expect_stored(tab: BrowserTab, stored: Book) {
-  save = read_ledger(tab.stored(:local, "ledger") else "") else Ledger()
+  save = read_ledger(stored_text(tab)) else Ledger()
   for day in Day.all {
     standing = stored.get(day) else Standing {}
     moves = save.moves(day.night)

@@ -25,7 +25,9 @@ pub view Help(on.close) {
       <li>
         "The stock can always serve everyone. If it stops being able to, the closing review names the roll that did it."
       </li>
-      <li>"A hint comes out of that customer’s tip. Hints are never refunded, even if you start over."</li>
+      <li>
+        "A hint comes out of that customer’s tip. Hints are never refunded, even if you start over."
+      </li>
       <li>
         "Showing a way to serve everyone takes every remaining hint of each customer who’s still hungry, so the solution costs {hint_cost} shillings for each of those hints."
       </li>
