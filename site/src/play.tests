@@ -1,4 +1,4 @@
-import test_tabs { css, role }
+import test_tabs { css, open_tab, role }
 import ./player { cook, meals, open_quiet_tab, serve_monday, standings }
 
 with test_tabs
@@ -45,4 +45,16 @@ test "a tab that slept through another's save keeps its own roll, and takes the 
     expect standings(tab)[..2] == ["Everyone ate · USh 8,500", "Everyone ate · USh 12,000"]
     tab.reload()
   }
+}
+
+test "once there's room, the warning goes, even if the sound was switched meanwhile" {
+  tab = open_tab("/")
+  tab.set_storage_full(true)
+  tab.click("Sound")
+  cook(tab, "PA(TEN)T")
+  tab.set_storage_full(false)
+  cook(tab, "PO(IN)T")
+  expect tab.count(role(:alert)) == 0
+  tab.reload()
+  expect meals(tab) == ["PATENT", "POINT"] and tab.attribute("Sound", "aria-pressed") == "false"
 }
