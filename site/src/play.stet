@@ -177,6 +177,9 @@ fn write_storage() {
   @saved.set(latest)
   if not @saved.has_failed { @unsaved = Ledger() }
   read_storage()
+
+  // Every slot shares one warning, which stays until they've all been saved.
+  sound.save_if_unsaved()
 }
 
 fn follow_other_tab() {

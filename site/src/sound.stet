@@ -21,6 +21,10 @@ var audio: AudioContext? = none
 
 pub fn toggle() { @muted.set(@is_on) }
 
+pub fn save_if_unsaved() {
+  if @muted.has_failed { @muted.set(@muted.value) }
+}
+
 pub fn play(tune: Tune) {
   if not @is_on { return }
   if @audio is none and window.supports("AudioContext") { @audio = AudioContext() }
