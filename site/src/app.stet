@@ -2,6 +2,7 @@ import ./keys
 import ./play
 import ./views/closing { Closing }
 import ./views/counter { Counter }
+import ./views/damage { DamageNotice }
 import ./views/masthead { Masthead }
 import ./views/queue { Queue }
 import ./views/skyline { Skyline }
@@ -12,6 +13,7 @@ view Page() {
     <div class="scene">
       <Skyline/>
       <Masthead/>
+      if play.shows_damage { <DamageNotice/> }
       <div class="street">
         <Queue/>
         <Stork meals={play.game.servings().count(serving => serving.eater is none)}/>

@@ -36,6 +36,14 @@ pub fn read_ledger(text: Str) -> Ledger? {
   }
 }
 
+// Damage elsewhere in a save, as to the last night played, starts no night afresh.
+pub fn has_unreadable_nights(text: Str) -> Bool {
+  if json.try_decode<Ledger>(text) is not none { return false }
+  saved = json.parse_object(text) else return true
+  entries = saved.at("entries").as_list() else return true
+  entries.any(entry => json.try_decode<Entry>(entry.json()) is none)
+}
+
 pub fn Ledger.moves(self, night: Night) -> Moves {
   @entries.first_where(entry => entry.night == night)?.moves else Moves {}
 }

@@ -2,7 +2,7 @@
 import router
 import storage
 import ./game { Game, Serving }
-import ./ledger { Ledger, read_ledger }
+import ./ledger { Ledger, has_unreadable_nights, read_ledger }
 import ./nights { Night }
 import ./pan { Pan }
 import ./roll { Roll, Word }
@@ -17,6 +17,7 @@ live saved = storage.slot(save_key, Ledger(), from_text: read_ledger)
 live other_tabs = storage.watch(save_key, on.outside_change: follow_other_tab())
 var stored_text = Storage.get(:local, save_key)
 live stored = read_ledger(@stored_text else "") else Ledger()
+pub var shows_damage = @stored_text is some(text) and has_unreadable_nights(text)
 
 // The nights that this tab has played since a save last worked.
 var unsaved = Ledger()
@@ -53,6 +54,8 @@ tested claim night_on_load() == @game.night
 // The pan never holds an ingredient that's been used, or is from another night.
 tested claim if @pan.wrapper is some(word) { @stall.wrappers.has(word) }
 tested claim if @pan.filling is some(word) { @stall.fillings.has(word) }
+
+pub fn dismiss_damage() { @shows_damage = false }
 
 pub fn pick_wrapper(word: Word) {
   if @game.is_closed() { return }

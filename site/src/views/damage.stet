@@ -1,0 +1,9 @@
+// The message for a save that couldn't all be read.
+import ../play
+
+pub view DamageNotice() {
+  <div class="damage alert warning light">
+    <p role="alert">"Some saved nights couldn’t be read, and have started afresh."</p>
+    <button on.click={play.dismiss_damage()}>"Dismiss"</button>
+  </div>
+}
