@@ -12,12 +12,12 @@ pub type Outcome = made(Serving) | undone(Roll)
 
 const save_key = "ledger"
 
-// The slot only writes, since one whose save has failed stops reading what other tabs save.
 live saved = storage.slot(save_key, Ledger(), from_text: read_ledger)
+pub var shows_damage = stored_text() is some(text) and has_unreadable_nights(text)
+
+// What storage has. A slot stops following that once a save has failed, so the page does it itself.
+var stored = @saved.value
 live other_tabs = storage.watch(save_key, on.outside_change: follow_other_tab())
-var stored_text = Storage.get(:local, save_key)
-live stored = read_ledger(@stored_text else "") else Ledger()
-pub var shows_damage = @stored_text is some(text) and has_unreadable_nights(text)
 
 // The nights that this tab has played since a save last worked.
 var unsaved = Ledger()
@@ -172,7 +172,16 @@ fn save() {
   write_storage()
 }
 
-fn read_storage() { @stored_text = Storage.get(:local, save_key) }
+fn stored_text() -> Text? { Storage.get(:local, save_key) }
+
+fn read_storage() {
+  @saved.read_again()
+  @stored = if @saved.has_failed {
+    read_ledger(stored_text() else "") else Ledger()
+  } else {
+    @saved.value
+  }
+}
 
 fn write_storage() {
   var latest = copy @ledger

@@ -124,7 +124,7 @@ fn make(tab: BrowserTab, day: Day, move: Move, before: Standing) -> Standing {
     }
   }
 
-  wait(2s)
+  if now.fed == everyone { wait(2s) }
   now
 }
 
