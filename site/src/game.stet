@@ -24,7 +24,15 @@ pub fn Moves.with_hints_of(self, other: Moves) -> Moves {
   claim if @has_hints_of(other) { result == self }
 
   var merged = self
-  for order in other.hinted {
+  for at, order in other.hinted {
+    invariant merged.rolls == @rolls and merged.has_closed_early == @has_closed_early
+    invariant if @has_hints_of(other) { merged == self }
+    invariant every word: Word {
+      max(@hints_for(word), other.hinted[..at].count(it => it == word))
+        <= merged.hints_for(word)
+        <= max(@hints_for(word), other.hints_for(word))
+    }
+
     if merged.hints_for(order) < other.hints_for(order) { merged.hinted.push(order) }
   }
 
@@ -156,7 +164,23 @@ pub fn Game.pay_for_solution(edit self) {
   claim (@hinted.size - old @hinted.size) * hint_cost == old @solution_price()
   claim @solution_price() == 0 and @takings() == old @takings()
 
-  @hinted += @customers().flat_map(it => List.filled(it.hints_left(), it.order))
+  customers = @customers()
+  var owed = List<Word>()
+  for place, customer in customers {
+    invariant owed.size * hint_cost == customers[..place].sum(it => it.hints_left() * hint_cost)
+    invariant every order: Word {
+      owed.count(word => word == order)
+        == if @evening.start.orders[..place].has(order) and @is_hungry(order) {
+          max_hints - @hints_for(order)
+        } else {
+          0
+        }
+    }
+
+    owed += List.filled(customer.hints_left(), customer.order)
+  }
+
+  @hinted += owed
 }
 
 pub fn Game.is_closed(self) -> Bool {

@@ -87,7 +87,18 @@ pub fn Ledger.merge(edit self, later: Ledger) {
       }
   }
 
-  for entry in later.entries { @enter(entry.night, entry.moves, entry.best) }
+  for next in 1..=nights.weeks * 7 {
+    invariant every night: Night {
+      if night < next and later.has(night) {
+        @moves(night) == later.moves(night).with_hints_of((old self).moves(night))
+          and @best(night) == higher((old self).best(night), later.best(night))
+      } else {
+        @moves(night) == (old self).moves(night) and @best(night) == (old self).best(night)
+      }
+    }
+
+    if later.has(next) { @enter(next, later.moves(next), later.best(next)) }
+  }
 }
 
 pub fn Ledger.visit(edit self, night: Night) {
@@ -96,7 +107,17 @@ pub fn Ledger.visit(edit self, night: Night) {
   @last_night = night
 }
 
+fn Ledger.has(self, night: Night) -> Bool { @entries.any(entry => entry.night == night) }
+
 fn Ledger.enter(edit self, night: Night, moves: Moves, best: Int?) {
+  claim @moves(night) == moves.with_hints_of(old @moves(night))
+  claim @best(night) == higher(old @best(night), best)
+  claim every other: Night {
+    if other != night {
+      @moves(other) == (old self).moves(other) and @best(other) == (old self).best(other)
+    }
+  }
+
   entry = Entry {
     night,
     moves: moves.with_hints_of(@moves(night)),
