@@ -54,6 +54,15 @@ test "choosing tonight again on full storage loses nothing" {
   ])
 }
 
+test "a tab saves again after another has saved the very same roll" {
+  play_out([
+    Step { is_second_tab: false, is_full: true, act: :play(:roll) },
+    Step { is_second_tab: true, is_full: false, act: :play(:roll) },
+    Step { is_second_tab: true, is_full: false, act: :play(:serve_the_rest) },
+    Step { is_second_tab: false, is_full: false, act: :play(:hint) },
+  ])
+}
+
 fn play_out(steps: [Step]) {
   var cooks = List.filled_by(2, _ => Cook { tab: open_quiet_tab("/?night=1") })
   var stored: Book = Map()
