@@ -45,6 +45,7 @@ Decided here, where the brief is silent:
 ## Limits
 
 - The pan spells whatever the player builds, rude or not.
+- A browser has no lock on its storage, so if two tabs save within a few milliseconds, one's move may be lost.
 - The 364 nights stay as they were published, repeats included. Nights 155 and 267 are the same puzzle in another order, STINKY is ordered on 62 nights, and the year uses only 229 of the list's 288 clues.
 
 ## What's proved
@@ -56,9 +57,10 @@ The proofs are about plain values, and stop where the page takes over, in play.s
 - **Rule 3.** An evening opens exactly when its orders are different listed words, and some rolls would serve them all. The search for those rolls never gives a wrong answer, and never misses one (stall.stet). The generator isn't proved, so the rule is checked each time that a night opens, and a night that failed would panic. That all 364 nights pass the check is tested, one by one.
 - **Rule 4.** The review blames a roll exactly when everyone can no longer be served. They still could at every point before that roll, and couldn't just after it. It finds that everyone ate exactly when they did (review.stet).
 - **The solution** serves everyone from the night's stock, uses no ingredient twice, and gives each roll to someone who ordered it. It keeps the player's rolls that fed someone before the mistake. If the review names someone whom an ingredient could have fed, the solution feeds them with it. Working out the review and the solution can't panic, short of running out of stack or memory (review.stet).
-- **Closing and going back.** The stall is closed exactly when the player closed it, or nobody else can be served. Going back keeps the hints, and just the rolls before the fatal one. It leaves a night that can be won, and an open stall if anyone is waiting. A new game has no rolls or hints (game.stet).
+- **Closing and going back.** The stall is closed exactly when the player closed it, or nobody else can be served. Going back keeps the hints, and just the rolls before the fatal one. It leaves a night that can be won, and an open stall if anyone is waiting. A new game has no rolls or hints, and starting over leaves no rolls and the same hints (game.stet).
 - **Meals and money.** An order is filled by the first roll that spells it, and the stork gets the other rolls. A hint is given exactly when the stall is open, and that customer is waiting and has one left. The takings are a price and a tip, less their hints, from each customer who ate. Feeding everyone with no hints earns all that the review calls possible (game.stet). Hints never cost more than the tip (customer.stet).
-- **Saves.** Any game's moves bring it back just as it was, and any other moves still give a game that keeps the rules (game.stet). Recording a game keeps those moves, and leaves the other nights as they were. A night's best takings never fall. They change only when everyone ate, and are then the better of the old best and tonight's (ledger.stet).
+- **Paying for the solution** takes every remaining hint of those who are hungry, and none from anyone else. Those hints come to the price that was quoted, after which the price is nothing, and the takings so far stay as they were. No change to a game gives back a hint (game.stet).
+- **Saves.** Any game's moves bring it back just as it was, and any other moves still give a game that keeps the rules (game.stet). Recording a game keeps those moves, with any further hints that the night already had, and leaves the other nights as they were. It changes the best only when everyone ate, to the better of the old best and tonight's. Merging two ledgers keeps the later one's rolls for the nights that it has, the higher best and each customer's larger number of hints, and leaves the other nights alone. No change to a ledger lowers a best or drops a hint (ledger.stet).
 - **The pan** opens a wrapper between any two of its letters, and nowhere else. Its roll is the wrapper, filling and gap that it holds, and picking one ingredient leaves the other alone (pan.stet).
 
 ## What's only tested
@@ -66,8 +68,9 @@ The proofs are about plain values, and stop where the page takes over, in play.s
 - Reading the word list. Every night has a clue and a different person for each order, and its intended number of traps or more.
 - That the nights never change. Each week has a checksum of its stock, orders and stray words, and night 40 is also read from the page.
 - That a fatal roll always took from someone, that the review leaves nobody out whom it took from, and that there was another way to roll a wanted word. These are tried on every night's opening traps, and on drawn games from the whole year.
-- That a game survives being written as JSON and read back, and that a save from the first version still loads. A save is checked as it's read, and a bad value in one night leaves the other nights alone. The proof that best takings never fall doesn't cover reading a save.
-- That the page calls the right rule and keeps its answer, as when Start over makes a new game and leaves the best takings alone. After every event in a page test, the game has to be saved, unless saving failed, a reload has to open the same night, and whatever is in the pan has to be in stock (play.stet).
+- That a game survives being written as JSON and read back, and that a save from the first version still loads. A save is checked as it's read, and a bad value in one night leaves the other nights alone. The proofs that bests and hints are kept don't cover reading a save.
+- That saving resumes once there's room, and merges with the newest save. Two tabs make drawn moves while storage fills and empties, and after each one, both pages and the save are compared with a model (two_tabs.tests).
+- That the page calls the right rule and keeps its answer, as when it charges for showing the solution. After every event in a page test, the game has to be in the ledger, and that has to be saved unless the latest try failed. A solution that shows has to be paid for, a reload has to open the same night, and whatever is in the pan has to be in stock (play.stet).
 - All that the page shows and does, including the review's wording and its roll number, the prices, hints, links, keys, the focus, reloads, two tabs, a damaged save and a phone's width.
 
 No test can say that a clue is fair or that the tunes sound right, and nobody has listened to them.
@@ -90,4 +93,4 @@ Of Stet's own parts, the page uses the look, icons, dialog, tooltips and shortcu
 - **extra/data_table,** since the review is a short numbered list whose order is its meaning.
 - **extra/sortable,** since the player never puts anything in order, and a wrapper's letters mustn't move.
 - **extra/undo,** since a roll is meant to be final until the review.
-- **Toasts,** since what came of a roll belongs under the pan, and should stay until the next move.
+- **Toasts,** since what came of a roll belongs under the pan, and should stay until the next move. On a phone, a toast about a damaged save would cover the trays, so that message is one of the look's alerts.
