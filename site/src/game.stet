@@ -25,8 +25,6 @@ pub fn Moves.with_hints_of(self, other: Moves) -> Moves {
 
   var merged = self
   for at, order in other.hinted {
-    invariant merged.rolls == @rolls and merged.has_closed_early == @has_closed_early
-    invariant if @has_hints_of(other) { merged == self }
     invariant every word: Word {
       max(@hints_for(word), other.hinted[..at].count(it => it == word))
         <= merged.hints_for(word)
