@@ -57,7 +57,8 @@ view Solution() {
   live price = play.game.solution_price()
 
   <details open={play.shows_solution}>
-    <summary on.click.prevent={play.toggle_solution()}>
+    // The second half of a double click would hide what the first had paid for.
+    <summary on.click.prevent={if event.click_count < 2 { play.toggle_solution() }}>
       "Show a way to serve everyone"
       if @price > 0 { " −{@price.with_commas()}" }
     </summary>

@@ -263,3 +263,10 @@ test "the solution is hidden when another tab's save leaves someone else hungry"
   tab.store(:local, "ledger", `{"entries":[{"night":1,"moves":` + moves + `}]}`)
   expect tab.texts(css("summary, details .rolled")) == ["Show a way to serve everyone −2,000"]
 }
+
+test "a double click leaves the solution showing" {
+  tab = open_quiet_tab("/")
+  tab.click("Close early")
+  tab.double_click("Show a way to serve everyone −3,000")
+  expect tab.texts(css("details .rolled")) == ["PATENT", "LIONESS", "POINT"]
+}
