@@ -15,6 +15,8 @@ Read the clues, pick a chapati and an omelet, choose a gap between the chapati's
 
 Some orders can be rolled two ways. HE(ATE)R and H(EAT)ER please the same customer, but the first takes the ATE that MANATEE needs. You aren't told until closing time.
 
+To plan first, pencil a roll in by a customer's clue, with "Pencil in" or the keys 1 to 8, and then cook the whole plan. Feed everyone with no hint and no fatal roll, and the night gets a star.
+
 The first week's nights are fixed, and grow from three customers to eight. The other 51 weeks are generated from the night's number, so `?night=40` is the same puzzle for everyone. Progress is kept in the browser. The plain address opens the last night played, and a reload stays on the night that's showing.
 
 ## The rules
@@ -35,17 +37,34 @@ Decided here, where the brief is silent:
 - Hints stay with their night for good, and no move gives one back. Starting over restores the stock and opens the stall, but keeps the hints, even after everyone ate.
 - Showing the solution takes every remaining hint of each customer who's still hungry, and its control gives that price beforehand, if there is one. It starts out hidden in every review, and the charge is saved as it shows. Reading the review, closing early and going back are free.
 
+## Notes and the plan
+
+- While the pan holds a complete roll, it can be pencilled for anyone who's waiting, word or not. That replaces their earlier note and empties the pan. It's free, and uses nothing up. Keys 1 to 8 go by place in the queue, counting those who have eaten, and do nothing if nobody's waiting there.
+- Choosing a note puts its roll in the pan, and keeps the note. Rubbing one out leaves the pan alone.
+- A note is hidden, and counts for nothing, while its customer is fed or the stall is closed. Going back and opening up again keep every note, and starting over rubs them all out.
+- A note with an ingredient that's gone says "Used up". It can't be chosen, and marks and clashes with nothing. Of the others, those that share a chapati or an omelet each say "Clash". In the trays, a pencilled ingredient has a pencil, and a clashing one has a warning sign and a dashed ring. Both can still be picked.
+- Notes give nothing away. What shows of them never depends on the answers or the word list, and pencilling never changes the stock, takings or review.
+- "Cook the plan" is available when a note shows, and none has a warning. It empties the pan, and rolls the notes that were showing in queue order, exactly as by hand, until the stall closes. The line under the pan counts those that were served, went to the stork and came undone.
+
+## A perfect night
+
+- An evening is perfect when everyone eats, and that night has never had a hint or a fatal roll. Going back, starting over and reloading forgive neither, and showing the solution counts as hints. Closing early, rolls that come undone and harmless rolls for the stork don't spoil it.
+- Its review adds "A perfect night!", and the calendar gives the night a star for good. A later evening on a starred night is judged by the same rule, so it may not be called perfect. Takings are unchanged.
+- Nothing reveals a fatal roll before the review.
+
 ## Saving
 
-- Every move is saved at once. If storage is full, the player is warned and can play on, hints and solution included, but a reload loses what wasn't saved.
+- Every move is saved at once, pencilling and rubbing out included. If storage is full, the player is warned and can play on, hints and solution included, but a reload loses what wasn't saved.
 - Once there's room, a tab's next move saves all that it has played, on every night, and the warning goes. What other tabs saved meanwhile is kept.
-- If two tabs played the same night, the save has the rolls of the one that saved last, the higher best, and each customer's larger number of hints. Just looking at a night isn't playing it.
+- If two tabs played the same night, the save has the rolls and notes of the one that saved last, the higher best, and each customer's larger number of hints. A star or a fatal roll from either counts. Just looking at a night isn't playing it.
 - If the page opens on a save in which any night, or the whole, can't be read, those nights start afresh, and a message says so until it's dismissed. It doesn't return once a move has been saved. The old text stays in the browser, under `ledger.replaced` or `ledger.unread`. Damage that loses no night, such as a bad number for the last night played, brings no message.
 
 ## Limits
 
 - The pan spells whatever the player builds, rude or not.
 - A browser has no lock on its storage, so if two tabs save within a few milliseconds, one's move may be lost.
+- Saves from before there were stars don't record past mistakes, so each of their nights is judged by the rolls and hints that it holds. A fatal roll that had been taken back is forgiven, and a win that had been started over has no star.
+- A fatal roll that full storage couldn't save is forgotten by a reload, as a hint is. Until it's saved, another tab doesn't know of it, and can earn the star.
 - The 364 nights stay as they were published, repeats included. Nights 155 and 267 are the same puzzle in another order, STINKY is ordered on 62 nights, and the year uses only 229 of the list's 288 clues.
 
 ## What's proved
