@@ -35,6 +35,6 @@
 
 @media (width < 64rem) {
   .scene { min-height: 0; }
-  .street { padding-top: 0.6rem; }
-  .worktop { padding-top: 0.5rem; }
+  .street { padding-top: 0.4rem; }
+  .worktop { padding-block: 0.25rem 0.6rem; border-top-width: 6px; }
 }

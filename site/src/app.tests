@@ -172,6 +172,17 @@ test "the busiest night fits a phone's width, while cooking and in the review" {
   expect not tab.overflows_horizontally(css("html"))
 }
 
+test "a fresh night 7 shows its clues, trays, pan and Roll it without scrolling" {
+  set_time_limit(120s)
+  (width, height) = each((390, 844), (820, 700))
+  tab = open_quiet_tab("/?night=7")
+  tab.resize(width, height)
+  boxes = tab.bounding_boxes(css(".clue, .chapati, .omelet, .pan, .roll"))
+  expect boxes.size == 8 + 10 + 10 + 2
+  expect boxes.all(box => box.y >= 0.0 and box.y + box.height <= F64(height))
+  expect not tab.overflows_horizontally(css("html"))
+}
+
 test "random play never breaks the page" {
   set_time_limit(120s)
   open_tab(each("/", "/?night=7", "/?night=364")).run_random_steps(60)

@@ -81,16 +81,26 @@ button:disabled {
 }
 
 @media (width < 64rem) {
-  .counter { grid-template: "chapatis omelets" "middle middle" / 1fr 1fr; column-gap: 0.5rem; align-items: stretch; }
+  .counter { grid-template: "chapatis omelets" "middle middle" / 1fr 1fr; gap: 0.6rem 0.5rem; align-items: stretch; }
   .tray { display: grid; grid-template-rows: auto 1fr; }
-  .pile { min-height: 0; }
+  h2 { margin-bottom: 0.15rem; font-size: 1rem; line-height: 1.25; }
+  .pile { min-height: 0; padding: 0.5rem 0.3rem; }
+  .chapati, .omelet { width: 4rem; font-size: 0.9rem; }
+  .chapati { height: 3.7rem; }
+  .omelet { height: 3rem; }
+  .busy { --pan-height: clamp(7rem, 100dvh - 36.5rem, 14rem); }
 }
 
 @media (width < 40rem) {
-  h2 { font-size: 0.95rem; }
+  h2 { font-size: 0.9rem; }
   h2 small { font-size: 0.8rem; }
-  .pile { gap: 0.4rem 0.2rem; padding: 0.5rem 0.15rem; border-width: 3px; border-radius: 1.25rem; }
+  .pile { gap: 0.25rem 0.2rem; padding: 0.25rem 0.15rem 0.4rem; border-width: 3px; border-radius: 1.25rem; }
   .chapati, .omelet { width: min(31%, 3.4rem); font-size: min(3.1vw, 0.8rem); }
   .chapati { height: 3.1rem; }
   .omelet { height: 2.75rem; }
+
+  /* A long queue leaves less height for the trays and the pan. */
+  .counter { --pan-height: 10rem; }
+  .busy { --pan-height: clamp(5.5rem, 100dvh - 47.5rem, 10rem); }
+  .busy .pile button { height: 2.1rem; margin-block: 0; }
 }

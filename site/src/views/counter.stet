@@ -9,7 +9,7 @@ table Ingredient | title: Str | purpose: Str {
 }
 
 pub view Counter() {
-  <div class="counter">
+  <div class="counter" class.busy={play.customers.size > 5}>
     <Tray
       kind={:chapati}
       words={play.game.evening.start.wrappers}

@@ -43,7 +43,8 @@ h1 b {
 .controls button:hover { background: #453a7a; }
 
 @media (width < 44rem) {
-  header { padding-top: 1.9rem; }
+  header { row-gap: 0.3rem; padding-top: 1.1rem; }
+  header::before { top: -0.7rem; }
   h1 { padding: 0.2rem 0.4rem; border-width: 2px; font-size: 0.9rem; }
   .takings { margin-right: 0; font-size: 0.85rem; }
   .controls { width: 100%; }

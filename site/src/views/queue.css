@@ -103,12 +103,12 @@ p { margin: 0; }
   .queue {
     display: grid;
     grid-template-columns: repeat(auto-fit, minmax(min(100%, 19rem), 1fr));
-    gap: 0.3rem 1rem;
-    padding-bottom: 0.6rem;
+    gap: 0.2rem 1rem;
+    padding-bottom: 0.35rem;
   }
 
   .customer { flex-direction: row; gap: 0.5rem; }
-  .person { flex: none; width: 2.6rem; margin-inline: 0.2rem; }
+  .person { flex: none; width: 2.4rem; margin-inline: 0.2rem; }
   .name { bottom: -0.2rem; padding-inline: 0.2rem; font-size: 0.62rem; line-height: 1.3; }
 
   .bubble {

@@ -6,3 +6,7 @@
 @media (width < 64rem) {
   .stork { width: 2.2rem; }
 }
+
+@media (width < 40rem) {
+  .stork { width: 1.5rem; }
+}

@@ -11,7 +11,7 @@
   grid-template: 100% / 100%;
   place-items: center;
   width: min(100%, 25rem);
-  height: clamp(10rem, 100dvh - 31.5rem, 14rem);
+  height: var(--pan-height, clamp(10rem, 100dvh - 31.5rem, 14rem));
   border: 7px solid #45403f;
   border-radius: 50%;
   background: repeating-radial-gradient(#fff0 0 14px, #ffffff08 15px 16px), radial-gradient(at 40% 30%, #3a3534, #171413 75%);
@@ -116,7 +116,13 @@
   from { transform: translateY(2.5rem) scaleY(2.6) rotateX(720deg); }
 }
 
+@media (width < 64rem) {
+  .say { min-height: 1.5rem; margin-top: 0.8rem; }
+  .roll { height: 2.5rem; font-size: 1.15rem; }
+}
+
 @media (width < 40rem) {
-  .pan { height: 10rem; }
-  .say { font-size: 0.9rem; }
+  .stove { gap: 0.2rem; }
+  .pan { border-width: 5px; }
+  .say { min-height: 2.2rem; margin-top: 0.6rem; font-size: 0.87rem; line-height: 1.25; }
 }
