@@ -5,18 +5,26 @@ import ./evening { Evening }
 import ./menu { is_listed }
 import ./nights { Night }
 import ./people { Person, person_at }
+import ./plan { Note, Plan }
 import ./roll { Roll, Word, fills }
 
 // A roll that was made. If nobody was waiting for it, it has no eater, and goes to the stork.
 pub data Serving { roll: Roll, eater: Person? }
 
 // All that the player has done, which is enough to rebuild a game.
-pub data Moves { rolls: List<Roll> = [], hinted: List<Word> = [], has_closed_early: Bool = false }
+pub data Moves {
+  rolls: List<Roll> = [],
+  hinted: List<Word> = [],
+  has_closed_early: Bool = false,
+  notes: Map<Int, Roll> = Map(),
+}
+
 pub Moves is Json
 
 // Each customer has the larger of their two numbers of hints.
 pub fn Moves.with_hints_of(self, other: Moves) -> Moves {
   claim result.rolls == @rolls and result.has_closed_early == @has_closed_early
+  claim result.notes == @notes
   claim every order: Word {
     result.hints_for(order) == max(@hints_for(order), other.hints_for(order))
   }
@@ -49,6 +57,8 @@ pub type Game {
   // An order is here once for each hint that its customer has given.
   hinted: List<Word> = [],
   has_closed_early: Bool = false,
+  // What's pencilled for each place in the queue, whether or not it shows.
+  notes: Map<Int, Roll> = Map(),
 }
   // The stock is the night's own, so a save needs only the night's number.
   claim @evening.start == nights.stall_for(@night)
@@ -66,6 +76,7 @@ pub type Game {
 pub fn Game.new(night: Night) -> Game {
   claim result.night == night and result.evening.start == nights.stall_for(night)
   claim result.evening.rolls.is_empty() and result.hinted.is_empty() and not result.has_closed_early
+  claim result.notes.is_empty()
 
   Game { night, evening: Evening.open(nights.stall_for(night)) else panic("every night can open") }
 }
@@ -108,11 +119,17 @@ pub fn Game.resume(night: Night, moves: Moves) -> Game {
   }
 
   if moves.has_closed_early { game.close_early() }
+  game.notes = moves.notes
   game
 }
 
 pub fn Game.moves(self) -> Moves {
-  Moves { rolls: @evening.rolls, hinted: @hinted, has_closed_early: @has_closed_early }
+  Moves {
+    rolls: @evening.rolls,
+    hinted: @hinted,
+    has_closed_early: @has_closed_early,
+    notes: @notes,
+  }
 }
 
 pub fn Game.make(edit self, roll: Roll) -> Bool {
@@ -123,6 +140,8 @@ pub fn Game.make(edit self, roll: Roll) -> Bool {
   claim @has_same_night_as(old self)
     and @hinted == old @hinted
     and @has_closed_early == old @has_closed_early
+
+  claim @notes == old @notes
 
   not @is_closed() and @evening.make(roll)
 }
@@ -136,6 +155,52 @@ pub fn Game.ask_for_hint(edit self, order: Word) {
   if not @is_closed() and @customers().any(it => it.order == order and it.can_hint()) {
     @hinted.push(order)
   }
+}
+
+// Any roll can be pencilled for anyone who's waiting, and only their note changes.
+pub fn Game.pencil(edit self, place: Int, roll: Roll) -> Bool {
+  claim result == (old self).is_waiting_at(place)
+  claim if result { @notes.get(place) == roll } else { self == old self }
+  claim @differs_only_in_note(old self, place)
+
+  if not @is_waiting_at(place) { return false }
+  @notes[place] = roll
+  true
+}
+
+pub fn Game.rub_out(edit self, place: Int) {
+  claim not @notes.has(place) and @differs_only_in_note(old self, place)
+
+  _ = @notes.swap_remove(place)
+}
+
+// A note shows just while its customer is waiting at an open stall.
+pub fn Game.plan(self) -> Plan {
+  claim every note: Note {
+    result.notes.has(note) == (@is_waiting_at(note.place) and @notes.get(note.place) == note.roll)
+  }
+
+  claim every at in 1..result.notes.size { result.notes[at - 1].place < result.notes[at].place }
+  claim result.wrappers == @evening.stall().wrappers
+    and result.fillings == @evening.stall().fillings
+
+  var notes = List<Note>()
+  for place in 0..@evening.start.orders.size {
+    if @notes.get(place) is some(roll) and @is_waiting_at(place) {
+      notes.push(Note { place, roll })
+    }
+  }
+
+  stall = @evening.stall()
+  Plan { notes, wrappers: stall.wrappers, fillings: stall.fillings }
+}
+
+fn Game.is_waiting_at(self, place: Int) -> Bool {
+  claim result
+    == (not @is_closed() and @evening.start.orders.get(place) is some(order) and @is_hungry(order))
+
+  customers = @customers()
+  0 <= place < customers.size and customers[place].meal is none and not @is_closed()
 }
 
 pub fn Game.solution_price(self) -> Int {
@@ -190,6 +255,7 @@ pub fn Game.is_closed(self) -> Bool {
 pub fn Game.close_early(edit self) {
   claim @has_closed_early and @is_closed()
   claim @night == old @night and @evening == old @evening and @hinted == old @hinted
+  claim @notes == old @notes
 
   @has_closed_early = true
 }
@@ -198,7 +264,7 @@ pub fn Game.close_early(edit self) {
 pub fn Game.take_back_mistake(edit self) {
   spec before = old @evening
   claim @evening.rolls == before.rolls[..before.first_fatal_roll() else before.rolls.size]
-  claim @has_same_night_as(old self) and @hinted == old @hinted
+  claim @has_same_night_as(old self) and @hinted == old @hinted and @notes == old @notes
 
   // The player is never sent back to a night that's lost, or to a stall that's shut.
   claim @evening.start.can_finish(@evening.rolls)
@@ -208,12 +274,13 @@ pub fn Game.take_back_mistake(edit self) {
   @has_closed_early = false
 }
 
-// The stock comes back and the stall opens, but hints stay with their night for good.
+// The stock comes back, the stall opens and the notes go, but hints stay with their night for good.
 pub fn Game.start_over(edit self) {
-  claim @evening.rolls.is_empty() and not @has_closed_early
+  claim @evening.rolls.is_empty() and not @has_closed_early and @notes.is_empty()
   claim @has_same_night_as(old self) and @hinted == old @hinted
 
   @evening = Game(@night).evening
+  @notes = Map()
   @has_closed_early = false
 }
 
@@ -279,6 +346,14 @@ pub spec fn Game.was_ordered(self, serving: Serving) -> Bool {
 
 pub spec fn Game.has_same_night_as(self, other: Game) -> Bool {
   @night == other.night and @evening.start == other.evening.start
+}
+
+spec fn Game.differs_only_in_note(self, other: Game, place: Int) -> Bool {
+  @night == other.night
+    and @evening == other.evening
+    and @hinted == other.hinted
+    and @has_closed_early == other.has_closed_early
+    and every at: Int { at == place or @notes.get(at) == other.notes.get(at) }
 }
 
 spec fn Game.has_served(self, order: Word) -> Bool {

@@ -19,7 +19,15 @@ test "saved moves that break the rules are dropped" {
   expect game.moves() == Moves { rolls: rolls[..1], hinted: ["POINT", "POINT"] }
 }
 
-type Step = roll(u8) | hint(u8) | close | go_back | start_over | see_solution
+type Step =
+  | roll(u8)
+  | hint(u8)
+  | close
+  | go_back
+  | start_over
+  | see_solution
+  | pencil(u8, u8)
+  | rub_out(u8)
 
 // The proof that a game resumes as it was stops at its moves, so this goes on through their JSON.
 test "any game comes back from its saved text as it was" (night: Night, steps: [Step; 16]) {
@@ -34,6 +42,8 @@ test "any game comes back from its saved text as it was" (night: Night, steps: [
       :go_back => game.take_back_mistake()
       :start_over => game.start_over()
       :see_solution => game.pay_for_solution()
+      :pencil(place, choice) => _ = game.pencil(Int(place) % 8, rolls[Int(choice) % rolls.size])
+      :rub_out(place) => game.rub_out(Int(place) % 8)
     }
 
     ledger.record(game)

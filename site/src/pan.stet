@@ -11,6 +11,12 @@ pub type Pan {
 
 pub fn Pan.new() -> Pan { Pan {} }
 
+pub fn Pan.holding(roll: Roll) -> Pan {
+  claim result.roll() == roll
+
+  Pan { wrapper: roll.wrapper, filling: roll.filling, opening: roll.opening }
+}
+
 // Picking the wrapper that's already in the pan puts it back.
 pub fn Pan.pick_wrapper(edit self, word: Word) {
   claim if old @wrapper == word { @wrapper is none } else { @wrapper == word }

@@ -31,6 +31,7 @@ pub live ledger = {
 pub var game = saved_game(night_on_load())
 pub live stall = @game.evening.stall()
 pub live customers = @game.customers()
+pub live plan = @game.plan()
 pub live is_reviewing = @game.is_closed() and not admire_roll.running
 pub var pan = Pan()
 
@@ -106,6 +107,25 @@ action admire_roll() {
   restart if running
 
   await sleep(1.6s)
+}
+
+pub fn pencil(place: Int) {
+  roll = @pan.roll() else return
+  if not @game.pencil(place, roll) { return }
+  save()
+  wipe_worktop()
+}
+
+pub fn rub_out(place: Int) {
+  @game.rub_out(place)
+  save()
+}
+
+pub fn choose_note(place: Int) {
+  note = @plan.note_at(place) else return
+  if @plan.is_used_up(note) { return }
+  @pan = Pan.holding(note.roll)
+  @outcome = none
 }
 
 pub fn ask_for_hint(order: Word) {

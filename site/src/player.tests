@@ -21,12 +21,26 @@ pub fn open_saved_tab(save: Str) -> BrowserTab {
 // Makes rolls such as "PA(TEN)T PO(IN)T".
 pub fn cook(tab: BrowserTab, rolls: Str) {
   for text in rolls.words() {
-    roll = rolled(text)
-    tab.click("{roll.wrapper} chapati")
-    tab.click("{roll.filling} omelet")
-    tab.click("Open between {roll.front()} and {roll.back()}")
+    fill_pan(tab, text)
     tab.click("Roll it")
   }
+}
+
+pub fn fill_pan(tab: BrowserTab, text: Str) {
+  roll = rolled(text)
+  tab.click("{roll.wrapper} chapati")
+  tab.click("{roll.filling} omelet")
+  tab.click("Open between {roll.front()} and {roll.back()}")
+}
+
+pub fn pencil(tab: BrowserTab, text: Str, name: Str) {
+  fill_pan(tab, text)
+  tab.click("Pencil in for {name}")
+}
+
+// Returns each note that shows, after its customer's name and before any warning.
+pub fn notes(tab: BrowserTab) -> Text {
+  tab.texts(css(".customer:has(.note) .name, .note, .caution")).join(" ")
 }
 
 // Feeds everyone on night 1, and waits for the review.

@@ -10,6 +10,7 @@
 }
 
 .customer {
+  --portrait-width: clamp(6rem, 17vh, 10rem);
   display: flex;
   flex: 0 1 12.5rem;
   flex-direction: column-reverse;
@@ -20,7 +21,7 @@
   animation: arrive 0.5s ease-out;
 }
 
-.person { position: relative; width: min(100%, clamp(6rem, 17vh, 10rem)); }
+.person { position: relative; width: min(100%, var(--portrait-width)); }
 .person :global(svg) { display: block; width: 100%; }
 .fed .person :global(svg) { transform-origin: bottom; animation: cheer 0.6s; }
 .feasting .fed .person :global(svg) { animation: dance 0.7s ease-in-out 6; }
@@ -115,14 +116,15 @@ p { margin: 0; }
     grid-template-columns: 1fr auto;
     place-content: center;
     place-items: center start;
-    min-height: 2.6rem;
-    padding: 0.2rem 0.4rem 0.2rem 0.6rem;
+    gap: 0 0.2rem;
+    min-height: 2.65rem;
+    padding: 0.15rem 0.3rem 0 0.5rem;
     border-radius: 0.6rem;
     text-align: left;
   }
 
   .bubble::after { top: calc(50% - 0.3rem); left: -0.7rem; rotate: 90deg; }
   .clue { font-size: 0.87rem; line-height: 1.15; }
-  .help { flex-direction: column; }
+  .help { grid-area: 1 / 2 / span 2; flex-direction: column; }
   .meal { font-size: 0.8rem; animation-name: arrive; }
 }

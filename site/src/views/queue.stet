@@ -2,16 +2,17 @@
 import ../customer { Customer, hint_cost }
 import ../menu
 import ../play
+import ./notes { NoteLine }
 import ./portrait { Mood, Portrait }
 import ./rolled { Rolled }
 
 pub view Queue() {
   <ul class="queue" class.feasting={play.game.has_fed_everyone()} aria-label="Customers">
-    for customer in play.customers { <Place customer={customer}/> }
+    for place, customer in play.customers { <Place place={place} customer={customer}/> }
   </ul>
 }
 
-view Place(customer: Customer) {
+view Place(place: Int, customer: Customer) {
   live mood: Mood = if customer.meal is not none {
     :fed
   } else if play.is_reviewing {
@@ -34,6 +35,9 @@ view Place(customer: Customer) {
       } else if @mood == :hungry {
         <p class="grumble">"Still hungry"</p>
       } else {
+        if not play.game.is_closed() {
+          <NoteLine place={place} name={customer.person.first_name}/>
+        }
         <Hint customer={customer}/>
       }
     </div>

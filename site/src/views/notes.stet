@@ -1,0 +1,46 @@
+// The line by a waiting customer's clue, on which a roll can be pencilled.
+import icons { Icon }
+import ../plan { Note }
+import ../play
+
+// These buttons take each other's places, so each ignores the second half of a double click.
+pub view NoteLine(place: Int, name: Str) {
+  // This takes the focus when one of its buttons goes.
+  <div class="note-line" tabindex="-1">
+    if play.plan.note_at(place) is some(note) { <Pencilled note={note} name={name}/> }
+    if play.pan.roll() is not none {
+      <button
+        class="plain pencil"
+        aria-label="Pencil in for {name}"
+        aria-keyshortcuts="{place + 1}"
+        on.click={if event.click_count < 2 { play.pencil(place) }}
+      >
+        "Pencil in"
+      </button>
+    }
+  </div>
+}
+
+view Pencilled(note: Note, name: Str) {
+  live roll = note.roll
+  live is_used_up = play.plan.is_used_up(note)
+
+  <span class="jotting">
+    <button
+      class="plain note"
+      aria-label="{name}’s note: {@roll.word()}, {@roll.filling} in {@roll.wrapper}"
+      aria-disabled={@is_used_up}
+      on.click={if event.click_count < 2 { play.choose_note(note.place) }}
+    >
+      {@roll.front()}<u>{@roll.filling}</u>{@roll.back()}
+    </button>
+    <button
+      class="plain rub-out"
+      aria-label="Rub out {name}’s note"
+      on.click={if event.click_count < 2 { play.rub_out(note.place) }}
+    >
+      <Icon name={icons.eraser}/>
+    </button>
+  </span>
+  if @is_used_up { <span class="caution">"Used up"</span> }
+}

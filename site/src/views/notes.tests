@@ -1,0 +1,117 @@
+import test_tabs { css, wait }
+import ../player { cook, fill_pan, meals, notes, open_quiet_tab, pencil, said, stock }
+
+with test_tabs
+
+test "each waiting customer offers to pencil in a roll, but only a complete one" {
+  tab = open_quiet_tab("/")
+  cook(tab, "L(ION)ESS")
+  tab.click("PAT chapati")
+  tab.click("TEN omelet")
+  tab.press("1")
+  expect tab.count(css(".pencil")) == 0 and notes(tab) == ""
+  tab.click("Open between P and AT")
+  expect tab.texts(css(".customer:has(.pencil) .name, .pencil"))
+    == ["Nakato", "Pencil in", "Amina", "Pencil in"]
+}
+
+test "a note marks its omelet, replaces the last, empties the pan and uses nothing up" {
+  tab = open_quiet_tab("/")
+  pencil(tab, "PA(TEN)T", "Amina")
+  expect notes(tab) == "Amina PATENT" and tab.texts(css(".note u")) == ["TEN"]
+  pencil(tab, "LE(IN)SS", "Amina")
+  expect notes(tab) == "Amina LEINSS" and meals(tab) == [] and tab.is_disabled("Roll it")
+  expect stock(tab) == "LESS PAT POT / IN ION TEN" and tab.texts(css(".takings")) == ["USh 0"]
+}
+
+test "the keys go by place in the queue, and do nothing where nobody's waiting" {
+  tab = open_quiet_tab("/")
+  cook(tab, "PA(TEN)T")
+  fill_pan(tab, "PO(IN)T")
+  for key in ["1", "4", "8"] { tab.press(key) }
+  expect notes(tab) == "" and said(tab).starts_with("That spells POINT.")
+  tab.press("2")
+  expect notes(tab) == "Okello POINT" and tab.is_disabled("Roll it")
+  tab.visit("/?night=7")
+  fill_pan(tab, "S(WE)ET")
+  tab.press("8")
+  expect notes(tab) == "Namuli SWEET"
+}
+
+test "choosing a note puts its roll in the pan, whatever was there, and keeps the note" {
+  tab = open_quiet_tab("/")
+  pencil(tab, "PA(TEN)T", "Okello")
+  fill_pan(tab, each("P(TEN)AT", "PO(IN)T"))
+  tab.click("Okello’s note: PATENT, TEN in PAT")
+  expect tab.texts(css(".wrapper .letter, .wrapper .filling")) == ["P", "A", "TEN", "T"]
+  expect notes(tab) == "Okello PATENT"
+}
+
+test "a note whose chapati or omelet has gone is used up, and can only be rubbed out" {
+  tab = open_quiet_tab("/")
+  pencil(tab, each("P(IN)AT", "P(TEN)OT"), "Amina")
+  cook(tab, "PA(TEN)T")
+  expect tab.texts(css(".caution")) == ["Used up"] and tab.is_disabled(css(".note"))
+  tab.fire_event(css(".note"), "click")
+  expect tab.is_disabled("Roll it") and said(tab).starts_with("PATENT!")
+  tab.click("Rub out Amina’s note")
+  expect notes(tab) == ""
+}
+
+test "pencilling and rubbing out are saved, with their own night" {
+  tab = open_quiet_tab("/")
+  pencil(tab, "PA(TEN)T", "Nakato")
+  pencil(tab, "PO(IN)T", "Amina")
+  tab.reload()
+  expect notes(tab) == "Nakato PATENT Amina POINT"
+  tab.click("Rub out Nakato’s note")
+  tab.visit("/?night=2")
+  expect notes(tab) == ""
+  tab.visit("/?night=1")
+  expect notes(tab) == "Amina POINT"
+}
+
+test "notes are hidden while the stall is closed, and only starting over rubs them out" {
+  tab = open_quiet_tab("/")
+  pencil(tab, "PO(IN)T", "Amina")
+  pencil(tab, "L(ION)ESS", "Okello")
+  tab.click("Close early")
+  expect notes(tab) == ""
+  tab.click("Open up again")
+  cook(tab, "L(ION)ESS")
+  expect notes(tab) == "Amina POINT"
+  cook(tab, "PO(TEN)T")
+  expect notes(tab) == ""
+  wait(2s)
+  tab.click("Go back to before roll 2")
+  expect notes(tab) == "Amina POINT"
+  tab.click("Close early")
+  tab.click("Start over")
+  expect notes(tab) == ""
+}
+
+test "the keyboard pencils, chooses and rubs out, and keeps its place by that customer" {
+  tab = open_quiet_tab("/")
+  fill_pan(tab, "PO(IN)T")
+  tab.press_in("Pencil in for Okello", "enter")
+  tab.press("tab")
+  expect tab.is_focused("Okello’s note: POINT, IN in POT")
+  tab.press("enter")
+  expect said(tab).starts_with("That spells POINT.")
+  tab.press("tab")
+  tab.press("enter")
+  tab.press("tab")
+  expect notes(tab) == "" and tab.is_focused("Pencil in for Okello")
+}
+
+test "a double click does just what its first half asked for" {
+  set_time_limit(120s)
+  tab = open_quiet_tab("/")
+  tab.resize(each(390, 1280), 844)
+  fill_pan(tab, "L(ION)ESS")
+  tab.double_click("Pencil in for Okello")
+  expect notes(tab) == "Okello LIONESS" and tab.is_disabled("Roll it")
+  tab.double_click(css(".note"))
+  tab.double_click("Rub out Okello’s note")
+  expect notes(tab) == "" and tab.is_enabled("Roll it") and tab.texts(css(".hint")) == ["", "", ""]
+}
