@@ -36,5 +36,5 @@
 @media (width < 64rem) {
   .scene { min-height: 0; }
   .street { padding-top: 0.4rem; }
-  .worktop { padding-block: 0.25rem 0.6rem; border-top-width: 6px; }
+  .worktop { padding-block: 0.25rem 0.5rem; border-top-width: 6px; }
 }

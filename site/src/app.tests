@@ -1,4 +1,4 @@
-import test_tabs { css, open_tab, role, wait }
+import test_tabs { css, open_blank_tab, open_tab, role, wait }
 import ./keys
 import ./player { cook, open_quiet_tab, said, stock }
 
@@ -175,11 +175,14 @@ test "the busiest night fits a phone's width, while cooking and in the review" {
 test "a fresh night 7 shows its clues, trays, pan and Roll it without scrolling" {
   set_time_limit(120s)
   (width, height) = each((390, 844), (820, 700))
-  tab = open_quiet_tab("/?night=7")
+  tab = open_blank_tab()
+  if each(false, true) { tab.add_touch_screen() }
+  tab.visit("/?night=7")
   tab.resize(width, height)
   boxes = tab.bounding_boxes(css(".clue, .chapati, .omelet, .pan, .roll"))
   expect boxes.size == 8 + 10 + 10 + 2
   expect boxes.all(box => box.y >= 0.0 and box.y + box.height <= F64(height))
+  expect tab.bounding_box(css("html")).height <= F64(height)
   expect not tab.overflows_horizontally(css("html"))
 }
 

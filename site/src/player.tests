@@ -66,3 +66,8 @@ pub fn standings(tab: BrowserTab) -> List<Text> {
   tab.click("Back to the stall")
   week
 }
+
+// Returns the ingredients that are marked as pencilled, and then those that clash.
+pub fn marks(tab: BrowserTab) -> Text {
+  "{tab.texts(css(".pencilled")).join(" ")} / {tab.texts(css(".clashing")).join(" ")}"
+}

@@ -35,6 +35,7 @@ h2 small {
 }
 
 .chapati, .omelet {
+  position: relative;
   display: grid;
   place-content: center;
   width: 4.9rem;
@@ -75,6 +76,25 @@ button:disabled {
   text-decoration: line-through;
 }
 
+.mark {
+  position: absolute;
+  top: -0.3em;
+  right: -0.1em;
+  display: grid;
+  place-content: center;
+  width: 1.5em;
+  height: 1.5em;
+  border: 1px solid white;
+  border-radius: 50%;
+  background: #3d4658;
+  color: white;
+  font-size: 0.9em;
+}
+
+.mark :global(svg) { width: 1em; height: 1em; }
+.clashing { border: 3px dashed #a52a16; }
+.clashing .mark { margin: -3px; border-radius: 0.2em; background: #a52a16; }
+
 /* A small stock has room to be larger. */
 @media (width >= 64rem) {
   .pile:not(:has(:nth-child(7))) button { zoom: 1.3; }
@@ -98,9 +118,10 @@ button:disabled {
   .chapati, .omelet { width: min(31%, 3.4rem); font-size: min(3.1vw, 0.8rem); }
   .chapati { height: 3.1rem; }
   .omelet { height: 2.75rem; }
+  .mark { top: -0.6em; }
 
   /* A long queue leaves less height for the trays and the pan. */
   .counter { --pan-height: 10rem; }
-  .busy { --pan-height: clamp(5.5rem, 100dvh - 47.5rem, 10rem); }
-  .busy .pile button { height: 2.1rem; margin-block: 0; }
+  .busy { --pan-height: clamp(5rem, 100dvh - 48rem, 10rem); }
+  .busy .pile button { height: 2rem; margin-block: 0; }
 }

@@ -48,19 +48,32 @@ u {
 .rub-out { display: grid; place-content: center; width: 1.5rem; padding: 0; font-size: 0.85rem; }
 .caution { color: #a52a16; font-size: 0.72rem; font-weight: 700; white-space: nowrap; }
 
+/* The customer holds the offer, where it moves nothing, and is far from the hint that costs a star. */
 .pencil {
+  position: absolute;
+  z-index: 1;
   padding: 0 0.4rem;
   border: 1px solid var(--graphite);
   background: #eef2f9;
   font-size: 0.75rem;
 }
 
-/* A narrow bubble has no room for the offer, so its customer holds it. */
 @media (width >= 64rem) {
-  .pencil { position: absolute; z-index: 1; top: calc(100% + var(--portrait-width) - 1.5rem); }
+  .pencil { top: calc(100% + var(--portrait-width) - 1.5rem); }
 }
 
 @media (width < 64rem) {
   .note-line { grid-area: 2 / 1; justify-content: start; }
-  .pencil { height: 1.4rem; margin-left: auto; }
+
+  .pencil {
+    top: calc(50% - 1.3rem);
+    right: calc(100% + 0.45rem);
+    width: 2.9rem;
+    height: 1.9rem;
+    padding: 0 0.2rem;
+    font-size: 0.72rem;
+    line-height: 1;
+    text-align: center;
+    white-space: normal;
+  }
 }

@@ -23,13 +23,13 @@ pub view NoteLine(place: Int, name: Str) {
 
 view Pencilled(note: Note, name: Str) {
   live roll = note.roll
-  live is_used_up = play.plan.is_used_up(note)
+  live warning = play.plan.warning(note)
 
   <span class="jotting">
     <button
       class="plain note"
       aria-label="{name}’s note: {@roll.word()}, {@roll.filling} in {@roll.wrapper}"
-      aria-disabled={@is_used_up}
+      aria-disabled={@warning == :used_up}
       on.click={if event.click_count < 2 { play.choose_note(note.place) }}
     >
       {@roll.front()}<u>{@roll.filling}</u>{@roll.back()}
@@ -42,5 +42,5 @@ view Pencilled(note: Note, name: Str) {
       <Icon name={icons.eraser}/>
     </button>
   </span>
-  if @is_used_up { <span class="caution">"Used up"</span> }
+  if @warning is some(warning) { <span class="caution">{warning.text}</span> }
 }

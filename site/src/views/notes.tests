@@ -1,5 +1,6 @@
 import test_tabs { css, wait }
-import ../player { cook, fill_pan, meals, notes, open_quiet_tab, pencil, said, stock }
+import ../helpers { rolled }
+import ../player { cook, fill_pan, marks, meals, notes, open_quiet_tab, pencil, said, stock }
 
 with test_tabs
 
@@ -114,4 +115,79 @@ test "a double click does just what its first half asked for" {
   tab.double_click(css(".note"))
   tab.double_click("Rub out Okello’s note")
   expect notes(tab) == "" and tab.is_enabled("Roll it") and tab.texts(css(".hint")) == ["", "", ""]
+}
+
+test "notes that share a chapati or an omelet clash, and the tray marks it by more than color" {
+  (second, marked) =
+    each(("P(ION)AT", "LESS IN ION TEN / PAT"), ("PO(TEN)T", "LESS PAT POT IN / TEN"))
+  tab = open_quiet_tab("/")
+  pencil(tab, "PA(TEN)T", "Nakato")
+  pencil(tab, "L(IN)ESS", "Okello")
+  pencil(tab, second, "Amina")
+  expect tab.texts(css(".customer:has(.caution) .name, .caution"))
+    == ["Nakato", "Clash", "Amina", "Clash"]
+  expect marks(tab) == marked and stock(tab) == "LESS PAT POT / IN ION TEN"
+  expect tab.attribute("LESS chapati", "aria-description") == "pencilled"
+  expect tab.attribute(css(".clashing"), "aria-description") == "clashing"
+  expect tab.attribute(css(".clashing path:first-child"), "d")
+    != tab.attribute(css(".chapati:first-child path:first-child"), "d")
+}
+
+test "a note that's used up or hidden marks and clashes with nothing" {
+  tab = open_quiet_tab("/?night=2")
+  pencil(tab, "H(EAT)ER", "Mugisha")
+  pencil(tab, "P(EAT)ER", "Sanyu")
+  pencil(tab, "H(ITCH)ER", "Akello")
+  pencil(tab, "H(EAT)ER", "Musa")
+  expect marks(tab) == "PER ITCH / HER EAT"
+  cook(tab, "L(AT)ENT P(ITCH)ER")
+  expect notes(tab) == "Mugisha HEATER Akello HITCHER Used up" and marks(tab) == "HER EAT / "
+}
+
+test "a right note looks just like a wrong one, a trap or nonsense" {
+  tab = open_quiet_tab("/?night=2")
+  text = each("HE(ATE)R", "H(EAT)ER", "H(AT)ER", "HE(AT)R")
+  roll = rolled(text)
+  pencil(tab, text, "Mugisha")
+  expect notes(tab) == "Mugisha {roll.word()}" and marks(tab) == "HER {roll.filling} / "
+  expect tab.texts(css(".waiting .name, .takings"))
+    == ["USh 0", "Mugisha", "Sanyu", "Musa", "Akello"]
+  expect said(tab) == "Read every order before you pick a chapati. Some can be rolled two ways."
+}
+
+test "notes cover no clue or hint, and cause no sideways scrolling" {
+  set_time_limit(120s)
+  (width, height) = each((340, 700), (390, 844), (820, 700), (1024, 768), (1280, 800))
+  tab = open_quiet_tab("/?night=7")
+  tab.resize(width, height)
+  tab.click("Hint, Kato, for 500 shillings")
+  tab.click("Hint, Babirye, for 500 shillings")
+  tab.click("Tell me, Babirye, for 500 shillings")
+  pencil(tab, "SH(SHIN)OW", "Musa")
+  for name in "Kato Babirye Namuli".words() { pencil(tab, "SH(HALL)OW", name) }
+  pencil(tab, "W(HALL)AG", "Opio")
+  cook(tab, "WA(SHIN)G")
+  fill_pan(tab, "SH(HALL)OW")
+  expect tab.texts(css(".caution")) == ["Used up", "Clash", "Clash", "Used up", "Clash"]
+  clues_and_hints = tab.bounding_boxes(css(".clue, .hint, .ask"))
+  for part in tab.bounding_boxes(css(".note, .rub-out, .caution, .pencil")) {
+    expect not clues_and_hints.any(box => box.overlaps(part))
+  }
+
+  expect not tab.overflows_horizontally(css("html"))
+}
+
+test "the pan stays put while a roll is chosen, and a full plan still fits the screen" {
+  set_time_limit(120s)
+  (width, height) = each((390, 844), (820, 700))
+  tab = open_quiet_tab("/?night=7")
+  tab.resize(width, height)
+  fresh = tab.bounding_box("Roll it")
+  for place in 1..=8 {
+    fill_pan(tab, "SH(HALL)OW")
+    expect tab.bounding_box("Roll it").y == fresh.y
+    tab.press("{place}")
+  }
+
+  expect tab.count(css(".caution")) == 8 and tab.bounding_box("Roll it").y == fresh.y
 }

@@ -104,7 +104,7 @@ p { margin: 0; }
   .queue {
     display: grid;
     grid-template-columns: repeat(auto-fit, minmax(min(100%, 19rem), 1fr));
-    gap: 0.2rem 1rem;
+    gap: 0.15rem 1rem;
     padding-bottom: 0.35rem;
   }
 
