@@ -11,6 +11,9 @@ import ./roll { Roll, Word, fills }
 // A roll that was made. If nobody was waiting for it, it has no eater, and goes to the stork.
 pub data Serving { roll: Roll, eater: Person? }
 
+// What came of the rolls of a plan.
+pub data Tally { served: Int = 0, wasted: Int = 0, undone: Int = 0 }
+
 // All that the player has done, which is enough to rebuild a game.
 pub data Moves {
   rolls: List<Roll> = [],
@@ -195,6 +198,29 @@ pub fn Game.plan(self) -> Plan {
   Plan { notes, wrappers: stall.wrappers, fillings: stall.fillings }
 }
 
+// The rolls are settled first, so a note is still rolled if an earlier one has fed its customer.
+pub fn Game.cook_plan(edit self) -> Tally? {
+  spec shown = old @plan()
+  claim (result is not none) == shown.can_cook()
+  claim self == if shown.can_cook() { (old self).after_rolling(shown.notes) } else { old self }
+
+  plan = @plan()
+  if not plan.can_cook() { return none }
+  var tally = Tally {}
+  for note in plan.notes {
+    if @is_closed() { continue }
+    if not @make(note.roll) {
+      tally.undone += 1
+    } else if @servings().last()?.eater is none {
+      tally.wasted += 1
+    } else {
+      tally.served += 1
+    }
+  }
+
+  tally
+}
+
 fn Game.is_waiting_at(self, place: Int) -> Bool {
   claim result
     == (not @is_closed() and @evening.start.orders.get(place) is some(order) and @is_hungry(order))
@@ -346,6 +372,14 @@ pub spec fn Game.was_ordered(self, serving: Serving) -> Bool {
 
 pub spec fn Game.has_same_night_as(self, other: Game) -> Bool {
   @night == other.night and @evening.start == other.evening.start
+}
+
+// The game as it would be if the cook tried each of these rolls by hand.
+spec fn Game.after_rolling(self, notes: [Note]) -> Game {
+  last = notes.last() else return self
+  var game = @after_rolling(notes[..notes.size - 1])
+  _ = game.make(last.roll)
+  game
 }
 
 spec fn Game.differs_only_in_note(self, other: Game, place: Int) -> Bool {

@@ -36,6 +36,12 @@ pub fn Plan.warning(self, note: Note) -> Warning? {
   if others.any(other => other.roll.competes_with(note.roll)) { :clash } else { none }
 }
 
+pub fn Plan.can_cook(self) -> Bool {
+  claim result == (not @notes.is_empty() and every note in @notes { @warning(note) is none })
+
+  not @notes.is_empty() and @notes.all(note => @warning(note) is none)
+}
+
 pub fn Plan.wrapper_mark(self, word: Word) -> Mark? {
   claim result == mark_for(@notes.count(it => @is_in_stock(it.roll) and it.roll.wrapper == word))
 

@@ -1,14 +1,14 @@
 // The page's state, and everything that the player can do to it.
 import router
 import storage
-import ./game { Game, Serving }
+import ./game { Game, Serving, Tally }
 import ./ledger { Ledger, has_unreadable_nights, read_ledger }
 import ./nights { Night }
 import ./pan { Pan }
 import ./roll { Roll, Word }
 import ./sound
 
-pub type Outcome = made(Serving) | undone(Roll)
+pub type Outcome = made(Serving) | undone(Roll) | cooked(Tally)
 
 const save_key = "ledger"
 
@@ -90,7 +90,7 @@ pub fn roll_up() {
     @outcome = :made(serving)
     @pan = Pan()
     save()
-    sound.play(tune_for(serving))
+    sound.play(tune_for(has_served: serving.eater is not none))
     admire_roll()
   } else {
     @outcome = :undone(roll)
@@ -98,8 +98,18 @@ pub fn roll_up() {
   }
 }
 
-fn tune_for(serving: Serving) -> sound.Tune {
-  if @game.has_fed_everyone() { :feast } else if serving.eater is none { :wasted } else { :served }
+pub fn cook_plan() {
+  tally = @game.cook_plan() else return
+  @outcome = :cooked(tally)
+  @pan = Pan()
+  if tally.served + tally.wasted == 0 { return sound.play(:undone) }
+  save()
+  sound.play(tune_for(has_served: tally.served > 0))
+  admire_roll()
+}
+
+fn tune_for(has_served: Bool) -> sound.Tune {
+  if @game.has_fed_everyone() { :feast } else if has_served { :served } else { :wasted }
 }
 
 // The review waits for this, so that the evening's last roll is seen too.

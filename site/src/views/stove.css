@@ -95,9 +95,11 @@
   text-wrap: balance;
 }
 
-.roll {
+.actions { display: flex; flex-wrap: wrap; justify-content: center; gap: 0.75rem; }
+
+.roll, .cook {
   height: 3rem;
-  padding-inline: 3rem;
+  padding-inline: clamp(1.5rem, 10vw, 3rem);
   border: 0;
   border-radius: 1.5rem;
   background: var(--tomato);
@@ -106,8 +108,9 @@
   font: 700 1.3rem var(--font-heading);
 }
 
-.roll:active { translate: 0 3px; box-shadow: none; }
-.roll[aria-disabled="true"] { background: #0005; box-shadow: none; }
+.cook { padding-inline: 1.1rem; background: var(--leaf); box-shadow: 0 4px 0 #0f4129; font-size: 1rem; }
+.actions button:active { translate: 0 3px; box-shadow: none; }
+.actions [aria-disabled="true"] { background: #0005; box-shadow: none; }
 
 @keyframes land { from { scale: 1.2; opacity: 0; } }
 @keyframes shake { 20%, 60% { translate: -6px; } 40%, 80% { translate: 6px; } }
@@ -118,7 +121,8 @@
 
 @media (width < 64rem) {
   .say { min-height: 1.5rem; margin-top: 0.8rem; }
-  .roll { height: 2.5rem; font-size: 1.15rem; }
+  .roll, .cook { height: 2.5rem; }
+  .roll { font-size: 1.15rem; }
 }
 
 @media (width < 40rem) {

@@ -1,4 +1,5 @@
 // The pan on its charcoal stove, where a wrapper is opened and rolled.
+import ../game { Tally }
 import ../play { Outcome }
 import ../roll { Word }
 import ./help { Example }
@@ -24,9 +25,19 @@ pub view Stove() {
       if play.outcome is some(outcome) { {describe(outcome)} } else { {@next_step} }
     </p>
     // A disabled button would drop the keyboard's focus after every roll.
-    <button class="roll" aria-disabled={play.pan.roll() is none} on.click={play.roll_up()}>
-      "Roll it"
-    </button>
+    <div class="actions">
+      <button class="roll" aria-disabled={play.pan.roll() is none} on.click={play.roll_up()}>
+        "Roll it"
+      </button>
+      // The second half of a double click would cook what the first had left, and replace its line.
+      <button
+        class="cook"
+        aria-disabled={not play.plan.can_cook()}
+        on.click={if event.click_count < 2 { play.cook_plan() }}
+      >
+        "Cook the plan"
+      </button>
+    </div>
   </div>
 }
 
@@ -79,5 +90,14 @@ fn describe(outcome: Outcome) -> Text {
     :made(serving) =>
       "{serving.roll.word()} is a word, but nobody’s waiting for it. The stork gets it."
     :undone(roll) => "{roll.word()} isn’t on the stall’s list, so it comes undone. Nothing is lost."
+    :cooked(tally) => sum_up(tally)
   }
+}
+
+fn sum_up(tally: Tally) -> Text {
+  var parts = List<Text>()
+  if tally.served > 0 { parts.push("{tally.served} served") }
+  if tally.wasted > 0 { parts.push("{tally.wasted} to the stork") }
+  if tally.undone > 0 { parts.push("{tally.undone} came undone") }
+  "{parts.join(", ")}."
 }
