@@ -20,21 +20,23 @@ pub data Moves {
   hinted: List<Word> = [],
   has_closed_early: Bool = false,
   notes: Map<Int, Roll> = Map(),
+  has_had_fatal_roll: Bool = false,
 }
 
 pub Moves is Json
 
-// Each customer has the larger of their two numbers of hints.
-pub fn Moves.with_hints_of(self, other: Moves) -> Moves {
+// Each customer has the larger of their two numbers of hints, and a fatal roll in either counts.
+pub fn Moves.with_past_of(self, other: Moves) -> Moves {
   claim result.rolls == @rolls and result.has_closed_early == @has_closed_early
   claim result.notes == @notes
+  claim result.has_had_fatal_roll == (@has_had_fatal_roll or other.has_had_fatal_roll)
   claim every order: Word {
     result.hints_for(order) == max(@hints_for(order), other.hints_for(order))
   }
 
-  claim if @has_hints_of(other) { result == self }
+  claim if @has_past_of(other) { result == self }
 
-  var merged = self
+  var merged = Moves { ..self, has_had_fatal_roll: @has_had_fatal_roll or other.has_had_fatal_roll }
   for at, order in other.hinted {
     invariant every word: Word {
       max(@hints_for(word), other.hinted[..at].count(it => it == word))
@@ -50,8 +52,11 @@ pub fn Moves.with_hints_of(self, other: Moves) -> Moves {
 
 pub fn Moves.hints_for(self, order: Word) -> Int { @hinted.count(word => word == order) }
 
-pub spec fn Moves.has_hints_of(self, other: Moves) -> Bool {
+pub fn Moves.is_faultless(self) -> Bool { @hinted.is_empty() and not @has_had_fatal_roll }
+
+pub spec fn Moves.has_past_of(self, other: Moves) -> Bool {
   every order: Word { @hints_for(order) >= other.hints_for(order) }
+    and (@has_had_fatal_roll or not other.has_had_fatal_roll)
 }
 
 pub type Game {
@@ -62,6 +67,8 @@ pub type Game {
   has_closed_early: Bool = false,
   // What's pencilled for each place in the queue, whether or not it shows.
   notes: Map<Int, Roll> = Map(),
+  // This outlasts the roll itself, and nothing may show it before the review.
+  has_had_fatal_roll: Bool = false,
 }
   // The stock is the night's own, so a save needs only the night's number.
   claim @evening.start == nights.stall_for(@night)
@@ -73,13 +80,15 @@ pub type Game {
   claim every order in @hinted {
     @evening.start.orders.has(order) and @hinted.count(word => word == order) <= max_hints
   }
-  // No move gives back a hint that was paid for.
-  claim every method { @moves().has_hints_of(old @moves()) }
+  // No fatal roll goes unnoticed.
+  claim @has_had_fatal_roll or @evening.start.can_finish(@evening.rolls)
+  // No move gives back a hint that was paid for, or forgives a fatal roll.
+  claim every method { @moves().has_past_of(old @moves()) }
 
 pub fn Game.new(night: Night) -> Game {
   claim result.night == night and result.evening.start == nights.stall_for(night)
   claim result.evening.rolls.is_empty() and result.hinted.is_empty() and not result.has_closed_early
-  claim result.notes.is_empty()
+  claim result.notes.is_empty() and not result.has_had_fatal_roll
 
   Game { night, evening: Evening.open(nights.stall_for(night)) else panic("every night can open") }
 }
@@ -94,6 +103,7 @@ pub fn Game.resume(night: Night, moves: Moves) -> Game {
   claim result.night == night
 
   var game = Game(night)
+  game.has_had_fatal_roll = moves.has_had_fatal_roll
   for count, order in moves.hinted {
     invariant every saved: Game {
       if saved.is_saved_as(night, moves) { game.hinted == saved.hinted[..count] }
@@ -132,6 +142,7 @@ pub fn Game.moves(self) -> Moves {
     hinted: @hinted,
     has_closed_early: @has_closed_early,
     notes: @notes,
+    has_had_fatal_roll: @has_had_fatal_roll,
   }
 }
 
@@ -145,8 +156,12 @@ pub fn Game.make(edit self, roll: Roll) -> Bool {
     and @has_closed_early == old @has_closed_early
 
   claim @notes == old @notes
+  claim @has_had_fatal_roll
+    == (old @has_had_fatal_roll or not @evening.start.can_finish(@evening.rolls))
 
-  not @is_closed() and @evening.make(roll)
+  if @is_closed() or not @evening.make(roll) { return false }
+  @has_had_fatal_roll = @has_had_fatal_roll or @evening.start.plan_after(@evening.rolls) is none
+  true
 }
 
 pub fn Game.ask_for_hint(edit self, order: Word) {
@@ -349,6 +364,15 @@ pub fn Game.has_fed_everyone(self) -> Bool {
   @evening.stall().orders.is_empty()
 }
 
+pub fn Game.is_perfect(self) -> Bool {
+  claim result
+    == (@evening.start.is_served_by(@evening.rolls)
+      and @hinted.is_empty()
+      and not @has_had_fatal_roll)
+
+  @has_fed_everyone() and @moves().is_faultless()
+}
+
 pub fn Game.takings(self) -> Int {
   claim 0 <= result <= @possible_takings()
   claim if @has_fed_everyone() and @hinted.is_empty() { result == @possible_takings() }
@@ -387,6 +411,7 @@ spec fn Game.differs_only_in_note(self, other: Game, place: Int) -> Bool {
     and @evening == other.evening
     and @hinted == other.hinted
     and @has_closed_early == other.has_closed_early
+    and @has_had_fatal_roll == other.has_had_fatal_roll
     and every at: Int { at == place or @notes.get(at) == other.notes.get(at) }
 }
 

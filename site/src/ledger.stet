@@ -9,9 +9,9 @@ Entry is Json
 
 pub type Ledger { pub readonly last_night: Night = 1, entries: List<Entry> = [] }
   claim every method { keeps_best_takings(old self, self) }
-  // No night loses a hint that was paid for.
+  // No night loses a hint that was paid for, or forgets a fatal roll.
   claim every method {
-    every night: Night { @moves(night).has_hints_of((old self).moves(night)) }
+    every night: Night { @moves(night).has_past_of((old self).moves(night)) }
   }
 
 pub Ledger is Json
@@ -55,7 +55,7 @@ pub fn Ledger.best(self, night: Night) -> Int? {
 
 pub fn Ledger.record(edit self, game: Game) {
   spec best_before = old @best(game.night)
-  claim @moves(game.night) == game.moves().with_hints_of(old @moves(game.night))
+  claim @moves(game.night) == game.moves().with_past_of(old @moves(game.night))
   claim if game.has_fed_everyone() {
     @best(game.night) == max(best_before else 0, game.takings())
   } else {
@@ -81,7 +81,7 @@ pub fn Ledger.merge(edit self, later: Ledger) {
   claim every night: Night {
     @moves(night)
       == if later.entries.any(entry => entry.night == night) {
-        later.moves(night).with_hints_of((old self).moves(night))
+        later.moves(night).with_past_of((old self).moves(night))
       } else {
         (old self).moves(night)
       }
@@ -90,7 +90,7 @@ pub fn Ledger.merge(edit self, later: Ledger) {
   for next in 1..=nights.weeks * 7 {
     invariant every night: Night {
       if night < next and later.has(night) {
-        @moves(night) == later.moves(night).with_hints_of((old self).moves(night))
+        @moves(night) == later.moves(night).with_past_of((old self).moves(night))
           and @best(night) == higher((old self).best(night), later.best(night))
       } else {
         @moves(night) == (old self).moves(night) and @best(night) == (old self).best(night)
@@ -110,7 +110,7 @@ pub fn Ledger.visit(edit self, night: Night) {
 fn Ledger.has(self, night: Night) -> Bool { @entries.any(entry => entry.night == night) }
 
 fn Ledger.enter(edit self, night: Night, moves: Moves, best: Int?) {
-  claim @moves(night) == moves.with_hints_of(old @moves(night))
+  claim @moves(night) == moves.with_past_of(old @moves(night))
   claim @best(night) == higher(old @best(night), best)
   claim every other: Night {
     if other != night {
@@ -120,7 +120,7 @@ fn Ledger.enter(edit self, night: Night, moves: Moves, best: Int?) {
 
   entry = Entry {
     night,
-    moves: moves.with_hints_of(@moves(night)),
+    moves: moves.with_past_of(@moves(night)),
     best: higher(@best(night), best),
   }
 

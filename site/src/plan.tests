@@ -2,7 +2,9 @@ import test_tabs { css, wait }
 import ./game { Game, Moves, Tally }
 import ./menu { is_listed }
 import ./nights { Night }
-import ./player { cook, fill_pan, marks, meals, notes, open_quiet_tab, pencil, said, stock }
+import ./player {
+  cook, fill_pan, is_perfect, marks, meals, notes, open_quiet_tab, pencil, said, stock,
+}
 import ./review { solution, verdict }
 
 test "a clash stops the plan from being cooked, until it's pencilled over" with test_tabs {
@@ -23,7 +25,7 @@ test "a clash stops the plan from being cooked, until it's pencilled over" with 
   expect said(tab) == "3 served."
   wait(2s)
   expect tab.texts(css(".closing .rolled")) == ["PATENT", "LIONESS", "POINT"]
-  expect tab.is_visible("You took USh 9,000 of a possible 9,000.")
+  expect tab.is_visible("You took USh 9,000 of a possible 9,000.") and is_perfect(tab)
 }
 
 test "part of a plan can be cooked, which empties the pan and is saved" with test_tabs {
@@ -41,7 +43,7 @@ test "part of a plan can be cooked, which empties the pan and is saved" with tes
   expect tab.texts(css(".takings")) == ["USh 3,000"] and tab.is_enabled("Close early")
 }
 
-test "a roll by hand can use up a note, and going back restores it" with test_tabs {
+test "a roll by hand can use up a note, and going back restores only the note" with test_tabs {
   tab = open_quiet_tab("/?night=2")
   pencil(tab, "H(EAT)ER", "Mugisha")
   pencil(tab, "MAN(ATE)E", "Akello")
@@ -51,6 +53,14 @@ test "a roll by hand can use up a note, and going back restores it" with test_ta
   tab.click("Close early")
   tab.click("Go back to before roll 1")
   expect notes(tab) == "Mugisha HEATER Akello MANATEE" and tab.is_enabled("Cook the plan")
+  tab.reload()
+  for _ in 0..2 {
+    cook(tab, "H(EAT)ER P(ITCH)ER L(AT)ENT MAN(ATE)E")
+    wait(2s)
+    expect tab.is_visible("You took USh 12,000 of a possible 12,000.") and not is_perfect(tab)
+    tab.click("Start over")
+    expect notes(tab) == ""
+  }
 }
 
 test "each roll goes to whoever wants it, and one that comes undone stays pencilled"
@@ -68,7 +78,7 @@ test "each roll goes to whoever wants it, and one that comes undone stays pencil
   tab.press("left")
   tab.press("r")
   wait(2s)
-  expect tab.texts(css(".closing .rolled")) == ["POINT", "PATENT", "LIONESS"]
+  expect tab.texts(css(".closing .rolled")) == ["POINT", "PATENT", "LIONESS"] and is_perfect(tab)
 }
 
 test "if the stall closes partway through a plan, the rest isn't rolled" with test_tabs {

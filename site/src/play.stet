@@ -1,7 +1,7 @@
 // The page's state, and everything that the player can do to it.
 import router
 import storage
-import ./game { Game, Serving, Tally }
+import ./game { Game, Moves, Serving, Tally }
 import ./ledger { Ledger, has_unreadable_nights, read_ledger }
 import ./nights { Night }
 import ./pan { Pan }
@@ -194,9 +194,9 @@ fn wipe_worktop() {
 fn saved_game(night: Night) -> Game { Game.resume(night, @ledger.moves(night)) }
 
 fn save() {
-  // A tab that was asleep may not have heard of another's save, or of the hints in it.
+  // A tab that was asleep may not have heard of another's save, or of its hints and fatal rolls.
   read_storage()
-  moves = @game.moves().with_hints_of(@ledger.moves(@game.night))
+  moves = @game.moves().with_past_of(@ledger.moves(@game.night))
   if moves != @game.moves() { @game = Game.resume(@game.night, moves) }
   @unsaved.record(@game)
   write_storage()
@@ -229,7 +229,10 @@ fn follow_other_tab() {
 
   // The other tab's night is now the last one played, and a reload mustn't jump to it.
   if night_on_load() != @game.night { put_night_in_address() }
-  if @ledger.moves(@game.night) == @game.moves() { return }
+  before = @game.moves()
+  if @ledger.moves(@game.night) == before { return }
   @game = saved_game(@game.night)
-  wipe_worktop()
+
+  // If the only news is of a fatal roll, emptying the pan would give it away.
+  if @game.moves() != Moves { ..before, has_had_fatal_roll: true } { wipe_worktop() }
 }

@@ -71,3 +71,5 @@ pub fn standings(tab: BrowserTab) -> List<Text> {
 pub fn marks(tab: BrowserTab) -> Text {
   "{tab.texts(css(".pencilled")).join(" ")} / {tab.texts(css(".clashing")).join(" ")}"
 }
+
+pub fn is_perfect(tab: BrowserTab) -> Bool { tab.is_visible("A perfect night!") }

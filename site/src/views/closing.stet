@@ -1,4 +1,5 @@
 // The closing review, which takes the counter's place when the evening is over.
+import icons { Icon }
 import ../game { Serving }
 import ../nights { Night }
 import ../play
@@ -19,6 +20,9 @@ pub view Closing() {
           "{@hungry.with_noun("customer", "customers")} went hungry"
         }
       </h2>
+      if play.game.is_perfect() {
+        <p class="perfect"><Icon name={icons.star}/>"A perfect night!"</p>
+      }
       <p class="verdict">
         match @verdict {
           :all_fed => "The stock stretched to the last customer. Webale nnyo, cook: thank you very much."
