@@ -1,10 +1,10 @@
-// What the browser remembers: where each night stands, and its best takings.
+// What the browser remembers: where each night stands, its best takings, and its star.
 import json { Json }
 import ./game { Game, Moves }
 import ./nights { Night }
 
 // `best` counts only evenings on which everyone ate.
-data Entry { night: Night, moves: Moves, best: Int? }
+data Entry { night: Night, moves: Moves, best: Int?, has_star: Bool? = none }
 Entry is Json
 
 pub type Ledger { pub readonly last_night: Night = 1, entries: List<Entry> = [] }
@@ -13,12 +13,16 @@ pub type Ledger { pub readonly last_night: Night = 1, entries: List<Entry> = [] 
   claim every method {
     every night: Night { @moves(night).has_past_of((old self).moves(night)) }
   }
+  // A star is never lost.
+  claim every method {
+    every night: Night { @has_star(night) or not (old self).has_star(night) }
+  }
 
 pub Ledger is Json
 
 pub fn Ledger.new() -> Ledger {
   claim every night: Night {
-    result.best(night) is none and result.moves(night) == Moves {}
+    result.best(night) is none and result.moves(night) == Moves {} and not result.has_star(night)
   }
 
   Ledger {}
@@ -53,6 +57,10 @@ pub fn Ledger.best(self, night: Night) -> Int? {
   entry.best
 }
 
+pub fn Ledger.has_star(self, night: Night) -> Bool {
+  @entries.first_where(entry => entry.night == night)?.has_star == true
+}
+
 pub fn Ledger.record(edit self, game: Game) {
   spec best_before = old @best(game.night)
   claim @moves(game.night) == game.moves().with_past_of(old @moves(game.night))
@@ -62,20 +70,27 @@ pub fn Ledger.record(edit self, game: Game) {
     @best(game.night) == best_before
   }
 
+  // A star is earned by a perfect evening, but never after a hint or a fatal roll on that night.
+  claim @has_star(game.night)
+    == (old @has_star(game.night) or (game.is_perfect() and old @moves(game.night).is_faultless()))
+
   // The other nights are left as they were.
   claim every night: Night {
-    if night != game.night {
-      @moves(night) == (old self).moves(night) and @best(night) == (old self).best(night)
-    }
+    if night != game.night { @agrees_with(old self, night) }
   }
 
-  @enter(game.night, game.moves(), if game.has_fed_everyone() { game.takings() } else { none })
+  best: Int? = if game.has_fed_everyone() { game.takings() } else { none }
+  @enter(game.night, game.moves(), best, game.is_perfect() and @moves(game.night).is_faultless())
 }
 
-// Adds the nights that were played in another ledger, whose rolls replace this one's.
+// Adds the nights that were played in another ledger, whose rolls and notes replace this one's.
 pub fn Ledger.merge(edit self, later: Ledger) {
   claim every night: Night {
     @best(night) == higher((old self).best(night), later.best(night))
+  }
+
+  claim every night: Night {
+    @has_star(night) == ((old self).has_star(night) or later.has_star(night))
   }
 
   claim every night: Night {
@@ -92,12 +107,15 @@ pub fn Ledger.merge(edit self, later: Ledger) {
       if night < next and later.has(night) {
         @moves(night) == later.moves(night).with_past_of((old self).moves(night))
           and @best(night) == higher((old self).best(night), later.best(night))
+          and @has_star(night) == ((old self).has_star(night) or later.has_star(night))
       } else {
-        @moves(night) == (old self).moves(night) and @best(night) == (old self).best(night)
+        @agrees_with(old self, night)
       }
     }
 
-    if later.has(next) { @enter(next, later.moves(next), later.best(next)) }
+    if later.has(next) {
+      @enter(next, later.moves(next), later.best(next), later.has_star(next))
+    }
   }
 }
 
@@ -109,19 +127,19 @@ pub fn Ledger.visit(edit self, night: Night) {
 
 fn Ledger.has(self, night: Night) -> Bool { @entries.any(entry => entry.night == night) }
 
-fn Ledger.enter(edit self, night: Night, moves: Moves, best: Int?) {
+fn Ledger.enter(edit self, night: Night, moves: Moves, best: Int?, has_star: Bool) {
   claim @moves(night) == moves.with_past_of(old @moves(night))
   claim @best(night) == higher(old @best(night), best)
+  claim @has_star(night) == (old @has_star(night) or has_star)
   claim every other: Night {
-    if other != night {
-      @moves(other) == (old self).moves(other) and @best(other) == (old self).best(other)
-    }
+    if other != night { @agrees_with(old self, other) }
   }
 
   entry = Entry {
     night,
     moves: moves.with_past_of(@moves(night)),
     best: higher(@best(night), best),
+    has_star: @has_star(night) or has_star,
   }
 
   @entries.retain(other => other.night != night)
@@ -135,6 +153,12 @@ fn higher(one: Int?, other: Int?) -> Int? {
 
   first = one else return other
   max(first, other else first)
+}
+
+spec fn Ledger.agrees_with(self, other: Ledger, night: Night) -> Bool {
+  @moves(night) == other.moves(night)
+    and @best(night) == other.best(night)
+    and @has_star(night) == other.has_star(night)
 }
 
 // No night's best takings fall, or are forgotten.

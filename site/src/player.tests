@@ -73,3 +73,11 @@ pub fn marks(tab: BrowserTab) -> Text {
 }
 
 pub fn is_perfect(tab: BrowserTab) -> Bool { tab.is_visible("A perfect night!") }
+
+// Reads which of this week's days have a star, and shuts the calendar again.
+pub fn starred_days(tab: BrowserTab) -> List<Text> {
+  tab.click(css(".controls button:first-child"))
+  days = tab.texts(css(".day:has(.perfect) b"))
+  tab.click("Back to the stall")
+  days
+}

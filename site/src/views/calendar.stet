@@ -47,6 +47,11 @@ pub view Calendar(on.close) {
           }
         >
           <b>{nights.weekday(night).title}</b>
+          if play.ledger.has_star(night) {
+            <span class="perfect" role="img" aria-label="Perfect night">
+              <Icon name={icons.star}/>
+            </span>
+          }
           <Standing night={night}/>
         </button>
       }
