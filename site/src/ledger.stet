@@ -3,9 +3,19 @@ import json { Json }
 import ./game { Game, Moves }
 import ./nights { Night }
 
-// `best` counts only evenings on which everyone ate.
+// `best` counts only evenings on which everyone ate. `has_star` is none in a save from before
+// there were stars.
 data Entry { night: Night, moves: Moves, best: Int?, has_star: Bool? = none }
 Entry is Json
+
+// An old save doesn't record past mistakes, so its night is judged by the rolls and hints it holds.
+// That takes a replay, so it's done for a night that's asked about, and not for a year as it loads.
+fn Entry.judged(self) -> Entry {
+  if @has_star is not none { return self }
+  game = Game.resume(@night, @moves)
+  moves = Moves { ..@moves, has_had_fatal_roll: game.moves().has_had_fatal_roll }
+  Entry { ..self, moves, has_star: game.is_perfect() }
+}
 
 pub type Ledger { pub readonly last_night: Night = 1, entries: List<Entry> = [] }
   claim every method { keeps_best_takings(old self, self) }
@@ -49,7 +59,7 @@ pub fn has_unreadable_nights(text: Str) -> Bool {
 }
 
 pub fn Ledger.moves(self, night: Night) -> Moves {
-  @entries.first_where(entry => entry.night == night)?.moves else Moves {}
+  @entries.first_where(entry => entry.night == night)?.judged().moves else Moves {}
 }
 
 pub fn Ledger.best(self, night: Night) -> Int? {
@@ -58,7 +68,7 @@ pub fn Ledger.best(self, night: Night) -> Int? {
 }
 
 pub fn Ledger.has_star(self, night: Night) -> Bool {
-  @entries.first_where(entry => entry.night == night)?.has_star == true
+  @entries.first_where(entry => entry.night == night)?.judged().has_star == true
 }
 
 pub fn Ledger.record(edit self, game: Game) {
