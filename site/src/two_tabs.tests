@@ -2,21 +2,33 @@
 import test_tabs { BrowserTab, css, role, wait }
 import ./helpers { rolled }
 import ./ledger { Ledger, read_ledger }
-import ./player { cook, meals, open_quiet_tab }
+import ./people { person_at }
+import ./player { cook, is_perfect, meals, open_quiet_tab, pencil }
 
 with test_tabs
 
-table Day | night: Int | title: Str | rolls: List<Text> {
-  monday  | 1          | "Monday"   | ["PA(TEN)T", "L(ION)ESS", "PO(IN)T"]
-  tuesday | 2          | "Tuesday"  | ["H(EAT)ER", "P(ITCH)ER", "L(AT)ENT", "MAN(ATE)E"]
+table Day | night: Int | title: Str | blunder: Str | rolls: List<Text> {
+  monday  | 1          | "Monday"   | "PA(IN)T"    | ["PA(TEN)T", "L(ION)ESS", "PO(IN)T"]
+  tuesday | 2          | "Tuesday"  | "P(AT)ER"    | ["H(EAT)ER", "P(ITCH)ER", "L(AT)ENT", "MAN(ATE)E"]
 }
 
-type Move = roll | serve_the_rest | hint | see_solution | start_over
+type Move = roll | serve_the_rest | hint | see_solution | start_over | toggle_note | blunder
 type Act = play(Move) | choose(Day) | reload
 data Step { is_second_tab: Bool, is_full: Bool, act: Act }
 
 // Customers are fed in the queue's order, and `hints` has a number for each place in it.
-data Standing { fed: Int = 0, hints: List<Int> = [0, 0, 0, 0], best: Int = 0 }
+data Standing {
+  fed: Int = 0,
+  hints: List<Int> = [0, 0, 0, 0],
+  best: Int = 0,
+  // Only the last customer ever has a note.
+  has_note: Bool = false,
+  // The day's blunder is fatal, and is taken back by the next move.
+  holds_blunder: Bool = false,
+  has_blundered: Bool = false,
+  has_star: Bool = false,
+}
+
 type Book = Map<Day, Standing>
 data Cook { tab: BrowserTab, day: Day = :monday, unsaved: Book = Map(), is_warned: Bool = false }
 
@@ -63,6 +75,22 @@ test "a tab saves again after another has saved the very same roll" {
   ])
 }
 
+test "on one night, the last tab's notes are kept, with the other's star or fatal roll" {
+  saves_last = each(false, true)
+  play_out([
+    Step {
+      is_second_tab: false,
+      is_full: true,
+      act: :play(each(Move.serve_the_rest, Move.blunder)),
+    },
+    Step { is_second_tab: true, is_full: true, act: :play(:toggle_note) },
+    Step { is_second_tab: not saves_last, is_full: false, act: :choose(:monday) },
+    Step { is_second_tab: saves_last, is_full: false, act: :choose(:monday) },
+    Step { is_second_tab: true, is_full: false, act: :play(:toggle_note) },
+    Step { is_second_tab: true, is_full: false, act: :play(:serve_the_rest) },
+  ])
+}
+
 fn play_out(steps: [Step]) {
   var cooks = List.filled_by(2, _ => Cook { tab: open_quiet_tab("/?night=1") })
   var stored: Book = Map()
@@ -103,9 +131,11 @@ fn Cook.sees(self, day: Day, stored: Book) -> Standing {
   theirs = stored.get(day) else Standing {}
   mine = @unsaved.get(day) else return theirs
   Standing {
-    fed: mine.fed,
+    ..mine,
     hints: List.filled_by(4, place => max(mine.hints[place], theirs.hints[place])),
     best: max(mine.best, theirs.best),
+    has_blundered: mine.has_blundered or theirs.has_blundered,
+    has_star: mine.has_star or theirs.has_star,
   }
 }
 
@@ -113,10 +143,28 @@ fn Cook.sees(self, day: Day, stored: Book) -> Standing {
 fn make(tab: BrowserTab, day: Day, move: Move, before: Standing) -> Standing {
   var now = before
   everyone = day.rolls.size
-  if now.fed == everyone or move == :start_over {
+  if now.holds_blunder {
+    tab.click("Close early")
+    tab.click("Go back to before roll 1")
+    now.holds_blunder = false
+  } else if now.fed == everyone or move == :start_over or (move == :blunder and now.fed > 0) {
     if now.fed < everyone { tab.click("Close early") }
     tab.click("Start over")
     now.fed = 0
+    now.has_note = false
+  } else if move == :blunder {
+    cook(tab, day.blunder)
+    now.holds_blunder = true
+    now.has_blundered = true
+  } else if move == :toggle_note {
+    name = person_at(day.night, everyone - 1).first_name
+    if now.has_note {
+      tab.click("Rub out {name}’s note")
+    } else {
+      pencil(tab, day.rolls[everyone - 1], name)
+    }
+
+    now.has_note = not now.has_note
   } else if move == :see_solution {
     tab.click("Close early")
     tab.click(css("summary"))
@@ -130,6 +178,7 @@ fn make(tab: BrowserTab, day: Day, move: Move, before: Standing) -> Standing {
     cook(tab, day.rolls[before.fed..now.fed].join(" "))
     if now.fed == everyone {
       now.best = max(now.best, 3000 * everyone - 500 * now.hints.sum())
+      if now.hints.sum() == 0 and not now.has_blundered { now.has_star = true }
     }
   }
 
@@ -144,7 +193,11 @@ fn expect_stored(tab: BrowserTab, stored: Book) {
   for day in Day.all {
     standing = stored.get(day) else Standing {}
     moves = save.moves(day.night)
-    expect moves.rolls == day.rolls[..standing.fed].map(text => rolled(text))
+    served = day.rolls[..standing.fed].map(text => rolled(text))
+    expect moves.rolls == if standing.holds_blunder { [rolled(day.blunder)] } else { served }
+    expect moves.notes.size == if standing.has_note { 1 } else { 0 }
+    expect moves.has_had_fatal_roll == standing.has_blundered
+    expect save.has_star(day.night) == standing.has_star
     expect (save.best(day.night) else 0) == standing.best
     for place, text in day.rolls {
       expect moves.hinted.count(order => order == rolled(text).word()) == standing.hints[place]
@@ -156,6 +209,10 @@ fn Cook.expect_shown(self, stored: Book) {
   standing = @sees(@day, stored)
   expect @tab.count(role(:alert)) == if @is_warned { 1 } else { 0 }
   expect meals(@tab) == @day.rolls[..standing.fed].map(text => rolled(text).word())
+  has_fed_everyone = standing.fed == @day.rolls.size
+  expect @tab.count(css(".note")) == if standing.has_note and not has_fed_everyone { 1 } else { 0 }
+  expect is_perfect(@tab)
+    == (has_fed_everyone and standing.hints.sum() == 0 and not standing.has_blundered)
   offers = standing.hints[standing.fed..@day.rolls.size].filter(hints => hints < 2)
   expect @tab.texts(css(".ask")) == offers.map(hints => "{["Hint", "Tell me"][hints]} −500")
 }
