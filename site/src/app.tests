@@ -154,6 +154,22 @@ test "the rules say what help costs" {
   expect tab.has_text(css("dialog"), "the solution costs 500 shillings for each of those hints.")
 }
 
+test "the rules explain notes, the plan and a perfect night" {
+  tab = open_tab("/")
+  tab.click("How to play")
+  for words in [
+    "Pencil in",
+    "Keys 1 to 8",
+    "rub it out",
+    "Clash",
+    "Used up",
+    "Cook the plan",
+    "A perfect night earns a star",
+  ] {
+    expect tab.has_text(css("dialog"), words)
+  }
+}
+
 test "the sound stays off once it's turned off" {
   tab = open_tab("/")
   expect tab.attribute("Sound", "aria-pressed") == "true"

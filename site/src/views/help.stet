@@ -32,6 +32,24 @@ pub view Help(on.close) {
         "Showing a way to serve everyone takes every remaining hint of each customer who’s still hungry, so the solution costs {hint_cost} shillings for each of those hints."
       </li>
     </ul>
+    <h3>"Planning"</h3>
+    <ul>
+      <li>
+        "With a roll in the pan, choose “Pencil in” to note it by a customer’s clue. Keys 1 to 8 do the same, by place in the queue. It’s free, and never tells you whether you’re right."
+      </li>
+      <li>
+        "Choose a note to put it back in the pan, or use its eraser to rub it out. Starting over rubs them all out."
+      </li>
+      <li>
+        "The trays mark what’s pencilled. Notes that share a chapati or an omelet say “Clash”, and one whose ingredient has gone says “Used up”."
+      </li>
+      <li>
+        "When no note says either, “Cook the plan” rolls them in queue order, just as you would by hand."
+      </li>
+      <li>
+        "A perfect night earns a star in the calendar. Feed everyone, without ever taking a hint that night, or making a roll that the review would blame. Going back or starting over won’t forgive one."
+      </li>
+    </ul>
     <div class="wide-only"><shortcuts.Sheet commands={keys.commands}/></div>
     <footer><button class="primary" on.click={on.close()}>"Back to the stall"</button></footer>
   </dialog.Dialog>
