@@ -59,7 +59,7 @@ u {
 }
 
 @media (width >= 64rem) {
-  .pencil { top: calc(100% + var(--portrait-width) - 1.5rem); }
+  .pencil { top: calc(100% + min(100cqw + 0.8rem, var(--portrait-width)) - 1.5rem); }
 }
 
 @media (width < 64rem) {

@@ -155,7 +155,7 @@ test "a right note looks just like a wrong one, a trap or nonsense" {
   expect said(tab) == "Read every order before you pick a chapati. Some can be rolled two ways."
 }
 
-test "notes cover no clue or hint, and cause no sideways scrolling" {
+test "notes cover no clue, hint or name, and cause no sideways scrolling" {
   set_time_limit(120s)
   (width, height) = each((340, 700), (390, 844), (820, 700), (1024, 768), (1280, 800))
   tab = open_quiet_tab("/?night=7")
@@ -169,9 +169,9 @@ test "notes cover no clue or hint, and cause no sideways scrolling" {
   cook(tab, "WA(SHIN)G")
   fill_pan(tab, "SH(HALL)OW")
   expect tab.texts(css(".caution")) == ["Used up", "Clash", "Clash", "Used up", "Clash"]
-  clues_and_hints = tab.bounding_boxes(css(".clue, .hint, .ask"))
+  others = tab.bounding_boxes(css(".clue, .hint, .ask, .name"))
   for part in tab.bounding_boxes(css(".note, .rub-out, .caution, .pencil")) {
-    expect not clues_and_hints.any(box => box.overlaps(part))
+    expect not others.any(box => box.overlaps(part))
   }
 
   expect not tab.overflows_horizontally(css("html"))
