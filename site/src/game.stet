@@ -7,6 +7,7 @@ import ./nights { Night }
 import ./people { Person, person_at }
 import ./plan { Note, Plan }
 import ./roll { Roll, Word, fills }
+import ./stall { lost_stays_lost }
 
 // A roll that was made. If nobody was waiting for it, it has no eater, and goes to the stork.
 pub data Serving { roll: Roll, eater: Person? }
@@ -28,13 +29,13 @@ pub Moves is Json
 // Each customer has the larger of their two numbers of hints, and a fatal roll in either counts.
 pub fn Moves.with_past_of(self, other: Moves) -> Moves {
   claim result.rolls == @rolls and result.has_closed_early == @has_closed_early
-  claim result.notes == @notes
+  claim identical(result.notes, @notes)
   claim result.has_had_fatal_roll == (@has_had_fatal_roll or other.has_had_fatal_roll)
   claim every order: Word {
     result.hints_for(order) == max(@hints_for(order), other.hints_for(order))
   }
 
-  claim if @has_past_of(other) { result == self }
+  claim if @has_past_of(other) { identical(result, self) }
 
   var merged = Moves { ..self, has_had_fatal_roll: @has_had_fatal_roll or other.has_had_fatal_roll }
   for at, order in other.hinted {
@@ -97,7 +98,7 @@ pub fn Game.new(night: Night) -> Game {
 pub fn Game.resume(night: Night, moves: Moves) -> Game {
   // Any game's own moves bring it back just as it was.
   claim every saved: Game {
-    if saved.is_saved_as(night, moves) { result == saved }
+    if saved.is_saved_as(night, moves) { identical(result, saved) }
   }
 
   claim result.night == night
@@ -124,10 +125,14 @@ pub fn Game.resume(night: Night, moves: Moves) -> Game {
   for count, roll in moves.rolls {
     invariant every saved: Game {
       if saved.is_saved_as(night, moves) {
-        game.hinted == saved.hinted and game.evening.rolls == saved.evening.rolls[..count]
+        game.hinted == saved.hinted
+          and game.evening.rolls == saved.evening.rolls[..count]
+          and game.has_had_fatal_roll == saved.has_had_fatal_roll
       }
     }
 
+    // If the game never had a fatal roll, replaying it finds none.
+    proof lost_stays_lost(game.evening.start, moves.rolls, count + 1)
     _ = game.make(roll)
   }
 
@@ -150,12 +155,17 @@ pub fn Game.make(edit self, roll: Roll) -> Bool {
   spec is_stocked = old @evening.start.has_stock_for(roll)
   spec is_unused = every earlier in old @evening.rolls { not roll.competes_with(earlier) }
   claim result == (not old @is_closed() and is_stocked and is_unused and is_listed(roll.word()))
-  claim if result { @evening.rolls == old @evening.rolls + [roll] } else { self == old self }
+  claim if result {
+    @evening.rolls == old @evening.rolls + [roll]
+  } else {
+    identical(self, old self)
+  }
+
   claim @has_same_night_as(old self)
     and @hinted == old @hinted
     and @has_closed_early == old @has_closed_early
 
-  claim @notes == old @notes
+  claim identical(@notes, old @notes)
   claim @has_had_fatal_roll
     == (old @has_had_fatal_roll or not @evening.start.can_finish(@evening.rolls))
 
@@ -169,6 +179,8 @@ pub fn Game.ask_for_hint(edit self, order: Word) {
   claim @night == old @night
     and @evening == old @evening
     and @has_closed_early == old @has_closed_early
+    and @has_had_fatal_roll == old @has_had_fatal_roll
+    and identical(@notes, old @notes)
 
   if not @is_closed() and @customers().any(it => it.order == order and it.can_hint()) {
     @hinted.push(order)
@@ -178,8 +190,8 @@ pub fn Game.ask_for_hint(edit self, order: Word) {
 // Any roll can be pencilled for anyone who's waiting, and only their note changes.
 pub fn Game.pencil(edit self, place: Int, roll: Roll) -> Bool {
   claim result == (old self).is_waiting_at(place)
-  claim if result { @notes.get(place) == roll } else { self == old self }
-  claim @differs_only_in_note(old self, place)
+  claim if result { @notes.get(place) == roll } else { identical(self, old self) }
+  claim @differs_only_in_note(old self, place) and @takings() == old @takings()
 
   if not @is_waiting_at(place) { return false }
   @notes[place] = roll
@@ -204,6 +216,13 @@ pub fn Game.plan(self) -> Plan {
 
   var notes = List<Note>()
   for place in 0..@evening.start.orders.size {
+    invariant every note: Note {
+      notes.has(note)
+        == (note.place < place
+          and @is_waiting_at(note.place)
+          and @notes.get(note.place) == note.roll)
+    }
+
     if @notes.get(place) is some(roll) and @is_waiting_at(place) {
       notes.push(Note { place, roll })
     }
@@ -217,23 +236,31 @@ pub fn Game.plan(self) -> Plan {
 pub fn Game.cook_plan(edit self) -> Tally? {
   spec shown = old @plan()
   claim (result is not none) == shown.can_cook()
-  claim self == if shown.can_cook() { (old self).after_rolling(shown.notes) } else { old self }
+  claim if result is none { identical(self, old self) }
+  claim if result is not none { identical(self, (old self).after_rolling(shown.notes)) }
+  claim if result is some(tally) {
+    tally.served + tally.wasted == @evening.rolls.size - old @evening.rolls.size
+      and (@is_closed() or tally.served + tally.wasted + tally.undone == shown.notes.size)
+  }
 
   plan = @plan()
   if not plan.can_cook() { return none }
-  var tally = Tally {}
-  for note in plan.notes {
-    if @is_closed() { continue }
-    if not @make(note.roll) {
-      tally.undone += 1
-    } else if @servings().last()?.eater is none {
-      tally.wasted += 1
-    } else {
-      tally.served += 1
-    }
+  made_before = @evening.rolls.size
+  var undone = 0
+  for at, note in plan.notes {
+    invariant identical(self, (old self).after_rolling(plan.notes[..at]))
+    invariant made_before <= @evening.rolls.size
+    invariant @is_closed() or @evening.rolls.size - made_before + undone == at
+
+    prove identical(plan.notes[..at + 1][..at], plan.notes[..at])
+
+    // A closed stall refuses the rest, which doesn't count as coming undone.
+    if not @make(note.roll) and not @is_closed() { undone += 1 }
   }
 
-  tally
+  made = @servings()[made_before..]
+  wasted = made.count(serving => serving.eater is none)
+  Tally { served: made.size - wasted, wasted, undone }
 }
 
 fn Game.is_waiting_at(self, place: Int) -> Bool {
@@ -263,6 +290,8 @@ pub fn Game.pay_for_solution(edit self) {
   claim @night == old @night
     and @evening == old @evening
     and @has_closed_early == old @has_closed_early
+    and @has_had_fatal_roll == old @has_had_fatal_roll
+    and identical(@notes, old @notes)
 
   // It costs what was quoted, just once, and none of that comes from those who have eaten.
   claim (@hinted.size - old @hinted.size) * hint_cost == old @solution_price()
@@ -296,7 +325,7 @@ pub fn Game.is_closed(self) -> Bool {
 pub fn Game.close_early(edit self) {
   claim @has_closed_early and @is_closed()
   claim @night == old @night and @evening == old @evening and @hinted == old @hinted
-  claim @notes == old @notes
+  claim identical(@notes, old @notes) and @has_had_fatal_roll == old @has_had_fatal_roll
 
   @has_closed_early = true
 }
@@ -305,7 +334,8 @@ pub fn Game.close_early(edit self) {
 pub fn Game.take_back_mistake(edit self) {
   spec before = old @evening
   claim @evening.rolls == before.rolls[..before.first_fatal_roll() else before.rolls.size]
-  claim @has_same_night_as(old self) and @hinted == old @hinted and @notes == old @notes
+  claim @has_same_night_as(old self) and @hinted == old @hinted
+  claim identical(@notes, old @notes) and @has_had_fatal_roll == old @has_had_fatal_roll
 
   // The player is never sent back to a night that's lost, or to a stall that's shut.
   claim @evening.start.can_finish(@evening.rolls)
@@ -319,6 +349,7 @@ pub fn Game.take_back_mistake(edit self) {
 pub fn Game.start_over(edit self) {
   claim @evening.rolls.is_empty() and not @has_closed_early and @notes.is_empty()
   claim @has_same_night_as(old self) and @hinted == old @hinted
+  claim @has_had_fatal_roll == old @has_had_fatal_roll
 
   @evening = Game(@night).evening
   @notes = Map()
@@ -398,9 +429,10 @@ pub spec fn Game.has_same_night_as(self, other: Game) -> Bool {
   @night == other.night and @evening.start == other.evening.start
 }
 
-// The game as it would be if the cook tried each of these rolls by hand.
-spec fn Game.after_rolling(self, notes: [Note]) -> Game {
-  last = notes.last() else return self
+// The game as it would be if the cook tried each of these rolls by hand. Only claims call this, but
+// a spec function can't call `make`.
+fn Game.after_rolling(self, notes: [Note]) -> Game {
+  last = notes.last() else return copy self
   var game = @after_rolling(notes[..notes.size - 1])
   _ = game.make(last.roll)
   game
@@ -438,5 +470,5 @@ spec fn Game.has_customer(self, place: Int, customer: Customer) -> Bool {
 }
 
 spec fn Game.is_saved_as(self, night: Night, moves: Moves) -> Bool {
-  @night == night and @moves() == moves
+  @night == night and identical(@moves(), moves)
 }

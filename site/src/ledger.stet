@@ -8,15 +8,6 @@ import ./nights { Night }
 data Entry { night: Night, moves: Moves, best: Int?, has_star: Bool? = none }
 Entry is Json
 
-// An old save doesn't record past mistakes, so its night is judged by the rolls and hints it holds.
-// That takes a replay, so it's done for a night that's asked about, and not for a year as it loads.
-fn Entry.judged(self) -> Entry {
-  if @has_star is not none { return self }
-  game = Game.resume(@night, @moves)
-  moves = Moves { ..@moves, has_had_fatal_roll: game.moves().has_had_fatal_roll }
-  Entry { ..self, moves, has_star: game.is_perfect() }
-}
-
 pub type Ledger { pub readonly last_night: Night = 1, entries: List<Entry> = [] }
   claim every method { keeps_best_takings(old self, self) }
   // No night loses a hint that was paid for, or forgets a fatal roll.
@@ -59,7 +50,7 @@ pub fn has_unreadable_nights(text: Str) -> Bool {
 }
 
 pub fn Ledger.moves(self, night: Night) -> Moves {
-  @entries.first_where(entry => entry.night == night)?.judged().moves else Moves {}
+  @entries.first_where(entry => entry.night == night)?.moves else Moves {}
 }
 
 pub fn Ledger.best(self, night: Night) -> Int? {
@@ -68,12 +59,28 @@ pub fn Ledger.best(self, night: Night) -> Int? {
 }
 
 pub fn Ledger.has_star(self, night: Night) -> Bool {
-  @entries.first_where(entry => entry.night == night)?.judged().has_star == true
+  @entries.first_where(entry => entry.night == night)?.has_star == true
+}
+
+// A save from before stars doesn't record past mistakes, so its night is judged by the rolls and
+// hints that it holds. That takes a replay, so it's done when it's needed, and not as a year loads.
+pub fn Ledger.is_unjudged(self, night: Night) -> Bool {
+  @entries.first_where(entry => entry.night == night) is some(entry) and entry.has_star is none
+}
+
+pub fn Ledger.shows_star(self, night: Night) -> Bool {
+  claim if not @is_unjudged(night) { result == @has_star(night) }
+
+  if @is_unjudged(night) {
+    Game.resume(night, @moves(night)).is_perfect()
+  } else {
+    @has_star(night)
+  }
 }
 
 pub fn Ledger.record(edit self, game: Game) {
   spec best_before = old @best(game.night)
-  claim @moves(game.night) == game.moves().with_past_of(old @moves(game.night))
+  claim identical(@moves(game.night), game.moves().with_past_of(old @moves(game.night)))
   claim if game.has_fed_everyone() {
     @best(game.night) == max(best_before else 0, game.takings())
   } else {
@@ -104,18 +111,17 @@ pub fn Ledger.merge(edit self, later: Ledger) {
   }
 
   claim every night: Night {
-    @moves(night)
-      == if later.entries.any(entry => entry.night == night) {
-        later.moves(night).with_past_of((old self).moves(night))
-      } else {
-        (old self).moves(night)
-      }
+    if later.entries.any(entry => entry.night == night) {
+      identical(@moves(night), later.moves(night).with_past_of((old self).moves(night)))
+    } else {
+      identical(@moves(night), (old self).moves(night))
+    }
   }
 
   for next in 1..=nights.weeks * 7 {
     invariant every night: Night {
       if night < next and later.has(night) {
-        @moves(night) == later.moves(night).with_past_of((old self).moves(night))
+        identical(@moves(night), later.moves(night).with_past_of((old self).moves(night)))
           and @best(night) == higher((old self).best(night), later.best(night))
           and @has_star(night) == ((old self).has_star(night) or later.has_star(night))
       } else {
@@ -130,7 +136,7 @@ pub fn Ledger.merge(edit self, later: Ledger) {
 }
 
 pub fn Ledger.visit(edit self, night: Night) {
-  claim @last_night == night and @entries == old @entries
+  claim @last_night == night and identical(@entries, old @entries)
 
   @last_night = night
 }
@@ -138,7 +144,7 @@ pub fn Ledger.visit(edit self, night: Night) {
 fn Ledger.has(self, night: Night) -> Bool { @entries.any(entry => entry.night == night) }
 
 fn Ledger.enter(edit self, night: Night, moves: Moves, best: Int?, has_star: Bool) {
-  claim @moves(night) == moves.with_past_of(old @moves(night))
+  claim identical(@moves(night), moves.with_past_of(old @moves(night)))
   claim @best(night) == higher(old @best(night), best)
   claim @has_star(night) == (old @has_star(night) or has_star)
   claim every other: Night {
@@ -166,7 +172,7 @@ fn higher(one: Int?, other: Int?) -> Int? {
 }
 
 spec fn Ledger.agrees_with(self, other: Ledger, night: Night) -> Bool {
-  @moves(night) == other.moves(night)
+  identical(@moves(night), other.moves(night))
     and @best(night) == other.best(night)
     and @has_star(night) == other.has_star(night)
 }

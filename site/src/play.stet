@@ -196,6 +196,9 @@ fn saved_game(night: Night) -> Game { Game.resume(night, @ledger.moves(night)) }
 fn save() {
   // A tab that was asleep may not have heard of another's save, or of its hints and fatal rolls.
   read_storage()
+
+  // An old save's star or fatal roll is only in its rolls, which this move is about to replace.
+  if @ledger.is_unjudged(@game.night) { @unsaved.record(saved_game(@game.night)) }
   moves = @game.moves().with_past_of(@ledger.moves(@game.night))
   if moves != @game.moves() { @game = Game.resume(@game.night, moves) }
   @unsaved.record(@game)

@@ -47,7 +47,7 @@ pub view Calendar(on.close) {
           }
         >
           <b>{nights.weekday(night).title}</b>
-          if play.ledger.has_star(night) {
+          if play.ledger.shows_star(night) {
             <span class="perfect" role="img" aria-label="Perfect night">
               <Icon name={icons.star}/>
             </span>
