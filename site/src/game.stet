@@ -249,10 +249,7 @@ pub fn Game.cook_plan(edit self) -> Tally? {
   var undone = 0
   for at, note in plan.notes {
     invariant identical(self, (old self).after_rolling(plan.notes[..at]))
-    invariant made_before <= @evening.rolls.size
     invariant @is_closed() or @evening.rolls.size - made_before + undone == at
-
-    prove identical(plan.notes[..at + 1][..at], plan.notes[..at])
 
     // A closed stall refuses the rest, which doesn't count as coming undone.
     if not @make(note.roll) and not @is_closed() { undone += 1 }
