@@ -42,7 +42,7 @@ Decided here, where the brief is silent:
 - While the pan holds a complete roll, it can be pencilled for anyone who's waiting, word or not. That replaces their earlier note and empties the pan. It's free, and uses nothing up. Keys 1 to 8 go by place in the queue, counting those who have eaten, and do nothing if nobody's waiting there.
 - Choosing a note puts its roll in the pan, and keeps the note. Rubbing one out leaves the pan alone.
 - A note is hidden, and counts for nothing, while its customer is fed or the stall is closed. Going back and opening up again keep every note, and starting over rubs them all out.
-- A note with an ingredient that's gone says "Used up". It can't be chosen, and marks and clashes with nothing. Of the others, those that share a chapati or an omelet each say "Clash". In the trays, a pencilled ingredient has a pencil, and a clashing one has a warning sign and a dashed ring. Both can still be picked.
+- A note with an ingredient that's gone says "Used up". It can't be chosen, and marks and clashes with nothing. Of the others, those that share a chapati or an omelet each say "Clash". In the trays, a pencilled ingredient has a pencil, and a clashing one has a warning sign and a dashed edge. Both can still be picked.
 - Notes give nothing away. What shows of them never depends on the answers or the word list, and pencilling never changes the stock, takings or review.
 - "Cook the plan" is available when a note shows, and none has a warning. It empties the pan, and rolls the notes that were showing in queue order, exactly as by hand, until the stall closes. The line under the pan counts those that were served, went to the stork and came undone.
 
@@ -65,6 +65,7 @@ Decided here, where the brief is silent:
 - A browser has no lock on its storage, so if two tabs save within a few milliseconds, one's move may be lost.
 - Saves from before there were stars don't record past mistakes, so each of their nights is judged by the rolls and hints that it holds. A fatal roll that had been taken back is forgiven, and a win that had been started over has no star.
 - A fatal roll that full storage couldn't save is forgotten by a reload, as a hint is. Until it's saved, another tab doesn't know of it, and can earn the star.
+- A tab that's still running the version from before stars drops every note, star and remembered fatal roll when it saves. Each night is then judged as in an old save.
 - The 364 nights stay as they were published, repeats included. Nights 155 and 267 are the same puzzle in another order, STINKY is ordered on 62 nights, and the year uses only 229 of the list's 288 clues.
 
 ## What's proved
@@ -79,18 +80,24 @@ The proofs are about plain values, and stop where the page takes over, in play.s
 - **Closing and going back.** The stall is closed exactly when the player closed it, or nobody else can be served. Going back keeps the hints, and just the rolls before the fatal one. It leaves a night that can be won, and an open stall if anyone is waiting. A new game has no rolls or hints, and starting over leaves no rolls and the same hints (game.stet).
 - **Meals and money.** An order is filled by the first roll that spells it, and the stork gets the other rolls. A hint is given exactly when the stall is open, and that customer is waiting and has one left. The takings are a price and a tip, less their hints, from each customer who ate. Feeding everyone with no hints earns all that the review calls possible (game.stet). Hints never cost more than the tip (customer.stet).
 - **Paying for the solution** takes every remaining hint of those who are hungry, and none from anyone else. Those hints come to the price that was quoted, after which the price is nothing, and the takings so far stay as they were. No change to a game gives back a hint (game.stet).
-- **Saves.** Any game's moves bring it back just as it was, and any other moves still give a game that keeps the rules (game.stet). Recording a game keeps those moves, with any further hints that the night already had, and leaves the other nights as they were. It changes the best only when everyone ate, to the better of the old best and tonight's. Merging two ledgers keeps the later one's rolls for the nights that it has, the higher best and each customer's larger number of hints, and leaves the other nights alone. No change to a ledger lowers a best or drops a hint (ledger.stet).
-- **The pan** opens a wrapper between any two of its letters, and nowhere else. Its roll is the wrapper, filling and gap that it holds, and picking one ingredient leaves the other alone (pan.stet).
+- **Notes.** A roll can be pencilled exactly when the stall is open and that customer is waiting. Pencilling or rubbing out changes that one note, and nothing else in the game. The notes that show are just those of waiting customers at an open stall, in queue order. Starting over rubs them all out, and rolling, hints, closing and going back keep them (game.stet).
+- **Warnings and marks.** A note is used up exactly when its chapati or omelet has gone, and clashes exactly when it isn't, and shares one with another such note. An ingredient's mark goes by how many of those notes have it. All of this is worked out from the notes and the stock alone, in a file that's given no orders and no word list (plan.stet).
+- **Cooking the plan** happens exactly when a note shows and none has a warning, and otherwise changes nothing. It leaves the very game that trying each of those rolls by hand would, in order. Its counts add up to the notes, unless the stall closed (game.stet). How the rolls are split between "served" and "to the stork" is only tested.
+- **A perfect night.** A game remembers a fatal roll exactly when a roll leaves no way to serve everyone, and no move forgets one. It's perfect exactly when everyone ate, with no hint and no such roll (game.stet). Recording a game gives a star exactly when it's perfect, and that ledger has no hint or fatal roll for the night. Merging keeps a star or a fatal roll from either ledger and invents neither, and no change to a ledger loses one (ledger.stet). That the page takes in another tab's hints and fatal rolls before it records, and all about old saves' stars, is only tested.
+- **Saves.** Any game's moves bring it back just as it was, and any other moves still give a game that keeps the rules (game.stet). Recording a game keeps those moves, with any further hints or fatal roll that the night already had, and leaves the other nights as they were. It changes the best only when everyone ate, to the better of the old best and tonight's. Merging two ledgers keeps the later one's rolls and notes for the nights that it has, the higher best and each customer's larger number of hints, and leaves the other nights alone. No change to a ledger lowers a best or drops a hint (ledger.stet).
+- **The pan** opens a wrapper between any two of its letters, and nowhere else. Its roll is the wrapper, filling and gap that it holds, and picking one ingredient leaves the other alone. Filled from a note, it holds that very roll (pan.stet).
 
 ## What's only tested
 
 - Reading the word list. Every night has a clue and a different person for each order, and its intended number of traps or more.
 - That the nights never change. Each week has a checksum of its stock, orders and stray words, and night 40 is also read from the page.
 - That a fatal roll always took from someone, that the review leaves nobody out whom it took from, and that there was another way to roll a wanted word. These are tried on every night's opening traps, and on drawn games from the whole year.
-- That a game survives being written as JSON and read back, and that a save from the first version still loads. A save is checked as it's read, and a bad value in one night leaves the other nights alone. The proofs that bests and hints are kept don't cover reading a save.
+- That a game survives being written as JSON and read back, and that a save from the first version still loads. A save is checked as it's read, and a bad value in one night leaves the other nights alone. The proofs that bests, hints and stars are kept don't cover reading a save.
+- That a night in a save from before stars is judged by its rolls and hints, and keeps that star or fatal roll once it's played again.
+- That notes leave the review and the solution as they were, on drawn plans from the whole year, and that the page shows no fatal roll before the review.
 - That saving resumes once there's room, and merges with the newest save. Two tabs make drawn moves while storage fills and empties, and after each one, both pages and the save are compared with a model (two_tabs.tests).
 - That the page calls the right rule and keeps its answer, as when it charges for showing the solution. After every event in a page test, the game has to be in the ledger, and that has to be saved unless the latest try failed. A solution that shows has to be paid for, a reload has to open the same night, and whatever is in the pan has to be in stock (play.stet).
-- All that the page shows and does, including the review's wording and its roll number, the prices, hints, links, keys, the focus, reloads, two tabs, a damaged save and a phone's width.
+- All that the page shows and does, including the review's wording and its roll number, the prices, hints, links, keys, the focus, reloads, two tabs, a damaged save and a phone's width. A fresh night 7 fits 390×844 and 820×700, and notes cover no clue or hint at five sizes. That's with the test machine's fonts, and a night with longer clues can be taller.
 
 No test can say that a clue is fair or that the tunes sound right, and nobody has listened to them.
 
@@ -103,7 +110,7 @@ It's all in site/src.
 | roll, stall, evening | The four rules, and their proofs |
 | menu, words/ | The word list. Candidates were found with a spelling dictionary, and the clues were written for this game |
 | nights, crowd | The first week, and the generator. Changing the generator or the word list can change the nights, so that links open other puzzles and saved rolls are dropped. nights.tests fails if it does |
-| game, customer, people, pan, review, ledger | The rest of the game, as plain values |
+| game, customer, people, pan, plan, review, ledger | The rest of the game, as plain values |
 | play, keys, sound | The page's state |
 | app, views/ | What's drawn |
 
