@@ -15,7 +15,7 @@ Read the clues, pick a chapati and an omelet, choose a gap between the chapati's
 
 Some orders can be rolled two ways. HE(ATE)R and H(EAT)ER please the same customer, but the first takes the ATE that MANATEE needs. You aren't told until closing time.
 
-To plan first, pencil a roll in by a customer's clue, with "Pencil in" or the keys 1 to 8, and then cook the whole plan. Feed everyone with no hint and no fatal roll, and the night gets a star.
+To plan first, pencil a roll in by a customer's clue, with "Pencil in" or the keys 1 to 8, and then cook the whole plan. Feed everyone with no hint and no fatal roll, and the night gets a star. An empty star means that it's still to play for.
 
 The first week's nights are fixed, and grow from three customers to eight. The other 51 weeks are generated from the night's number, so `?night=40` is the same puzzle for everyone. Progress is kept in the browser. The plain address opens the last night played, and a reload stays on the night that's showing.
 
@@ -51,6 +51,9 @@ Decided here, where the brief is silent:
 - An evening is perfect when everyone eats, and that night has never had a hint or a fatal roll. Going back, starting over and reloading forgive neither, and showing the solution counts as hints. Closing early, rolls that come undone and harmless rolls for the stork don't spoil it.
 - Its review adds "A perfect night!", and the calendar gives the night a star for good. A later evening on a starred night is judged by the same rule, so it may not be called perfect. Takings are unchanged.
 - Nothing reveals a fatal roll before the review.
+- A night whose star is still to play for has an empty star in the calendar, and one that a hint or a fatal roll has spoiled has none. Tonight's star, full or empty, also shows beside the takings, and the two are always the same.
+- A hint takes the empty star at once. **A fatal roll takes it only at the night's next review,** since a star that went any sooner would give the roll away. Once it has gone, it doesn't come back.
+- When everyone ate and the night has no star, the review says why: a hint, an earlier roll that ran the stock short, or both. A night that has its star gets no such line.
 
 ## Saving
 
