@@ -3,9 +3,18 @@ import json { Json }
 import ./game { Game, Moves }
 import ./nights { Night }
 
+pub type Star = full | empty
+
 // `best` counts only evenings on which everyone ate. `has_star` is none in a save from before
-// there were stars.
-data Entry { night: Night, moves: Moves, best: Int?, has_star: Bool? = none }
+// there were stars, and `has_reviewed_fatal_roll` in one from before there were empty stars.
+data Entry {
+  night: Night,
+  moves: Moves,
+  best: Int?,
+  has_star: Bool? = none,
+  has_reviewed_fatal_roll: Bool? = none,
+}
+
 Entry is Json
 
 pub type Ledger { pub readonly last_night: Night = 1, entries: List<Entry> = [] }
@@ -78,6 +87,19 @@ pub fn Ledger.shows_star(self, night: Night) -> Bool {
   }
 }
 
+// An empty star is still to play for, as far as the player knows. If it went before a fatal roll's
+// review, it would give the roll away.
+pub fn Ledger.star(self, night: Night) -> Star? {
+  if @shows_star(night) { return :full }
+  if not @moves(night).hinted.is_empty() or @has_reviewed_fatal_roll(night) { return none }
+  :empty
+}
+
+// The stall has closed at least once since the night's first fatal roll.
+fn Ledger.has_reviewed_fatal_roll(self, night: Night) -> Bool {
+  @entries.first_where(entry => entry.night == night)?.has_reviewed_fatal_roll == true
+}
+
 pub fn Ledger.record(edit self, game: Game) {
   spec best_before = old @best(game.night)
   claim identical(@moves(game.night), game.moves().with_past_of(old @moves(game.night)))
@@ -97,7 +119,10 @@ pub fn Ledger.record(edit self, game: Game) {
   }
 
   best: Int? = if game.has_fed_everyone() { game.takings() } else { none }
-  @enter(game.night, game.moves(), best, game.is_perfect() and @moves(game.night).is_faultless())
+  past = @moves(game.night)
+  has_star = game.is_perfect() and past.is_faultless()
+  has_had_fatal_roll = game.moves().has_had_fatal_roll or past.has_had_fatal_roll
+  @enter(game.night, game.moves(), best, has_star, has_had_fatal_roll and game.is_closed())
 }
 
 // Adds the nights that were played in another ledger, whose rolls and notes replace this one's.
@@ -130,7 +155,13 @@ pub fn Ledger.merge(edit self, later: Ledger) {
     }
 
     if later.has(next) {
-      @enter(next, later.moves(next), later.best(next), later.has_star(next))
+      @enter(
+        next,
+        later.moves(next),
+        later.best(next),
+        later.has_star(next),
+        later.has_reviewed_fatal_roll(next),
+      )
     }
   }
 }
@@ -143,7 +174,14 @@ pub fn Ledger.visit(edit self, night: Night) {
 
 fn Ledger.has(self, night: Night) -> Bool { @entries.any(entry => entry.night == night) }
 
-fn Ledger.enter(edit self, night: Night, moves: Moves, best: Int?, has_star: Bool) {
+fn Ledger.enter(
+  edit self,
+  night: Night,
+  moves: Moves,
+  best: Int?,
+  has_star: Bool,
+  has_reviewed_fatal_roll: Bool,
+) {
   claim identical(@moves(night), moves.with_past_of(old @moves(night)))
   claim @best(night) == higher(old @best(night), best)
   claim @has_star(night) == (old @has_star(night) or has_star)
@@ -156,6 +194,7 @@ fn Ledger.enter(edit self, night: Night, moves: Moves, best: Int?, has_star: Boo
     moves: moves.with_past_of(@moves(night)),
     best: higher(@best(night), best),
     has_star: @has_star(night) or has_star,
+    has_reviewed_fatal_roll: @has_reviewed_fatal_roll(night) or has_reviewed_fatal_roll,
   }
 
   @entries.retain(other => other.night != night)

@@ -81,3 +81,22 @@ pub fn starred_days(tab: BrowserTab) -> List<Text> {
   tab.click("Back to the stall")
   days
 }
+
+// Reads this week's stars from the calendar, as in "★☆-☆☆☆☆", and shuts it again.
+pub fn week_of_stars(tab: BrowserTab) -> Text {
+  tab.click(css(".controls button:first-child"))
+  week = List.filled_by(7, day => star_in(tab, ".day:nth-child({day + 1})")).join("")
+  tab.click("Back to the stall")
+  week
+}
+
+// This goes by the name that a screen reader gives the star.
+fn star_in(tab: BrowserTab, selector: Str) -> Text {
+  star = css("{selector} [role=img]")
+  if tab.count(star) == 0 { return "-" }
+  match tab.name_of(star) {
+    "Perfect night" => "★"
+    "Star to play for" => "☆"
+    else => panic("that isn't a star")
+  }
+}

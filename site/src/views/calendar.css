@@ -3,5 +3,4 @@ h2 { margin: 0; }
 .days { display: grid; gap: 0.4rem; margin-top: 1rem; }
 .day { justify-content: space-between; min-height: 2.75rem; }
 .day[aria-current="true"] { border-color: var(--egg); }
-.perfect { display: flex; margin-right: auto; color: var(--egg); }
-.perfect :global(svg) { fill: currentColor; }
+.standing { margin-left: auto; }

@@ -3,6 +3,7 @@ import icons { Icon }
 import widgets/dialog
 import ../nights { Night }
 import ../play
+import ./star { NightStar }
 
 pub view Calendar(on.close) {
   var week = nights.week(play.game.night)
@@ -47,11 +48,7 @@ pub view Calendar(on.close) {
           }
         >
           <b>{nights.weekday(night).title}</b>
-          if play.ledger.shows_star(night) {
-            <span class="perfect" role="img" aria-label="Perfect night">
-              <Icon name={icons.star}/>
-            </span>
-          }
+          if play.ledger.star(night) is some(star) { <NightStar star={star}/> }
           <Standing night={night}/>
         </button>
       }

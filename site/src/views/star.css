@@ -1,0 +1,2 @@
+.night-star { display: flex; color: var(--egg); }
+.perfect :global(svg) { fill: currentColor; }

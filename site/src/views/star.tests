@@ -1,0 +1,113 @@
+import test_tabs { BrowserTab, css, wait }
+import ../player {
+  cook, is_perfect, open_quiet_tab, pencil, said, serve_monday, standings, week_of_stars,
+}
+
+with test_tabs
+
+fn serve_tuesday(tab: BrowserTab) {
+  cook(tab, "H(EAT)ER P(ITCH)ER L(AT)ENT MAN(ATE)E")
+  wait(2s)
+}
+
+test "every night has a star to play for, and one that's earned stays full" {
+  tab = open_quiet_tab("/?night=364")
+  expect week_of_stars(tab) == "☆☆☆☆☆☆☆"
+  tab.visit("/?night=1")
+  expect week_of_stars(tab) == "☆☆☆☆☆☆☆"
+  serve_monday(tab)
+  expect is_perfect(tab) and week_of_stars(tab) == "★☆☆☆☆☆☆"
+  tab.click("Start over")
+  tab.click("Hint, Okello, for 500 shillings")
+  serve_monday(tab)
+  expect tab.is_visible("You took USh 8,500 of a possible 9,000.")
+  expect not is_perfect(tab) and week_of_stars(tab) == "★☆☆☆☆☆☆"
+}
+
+test "a hint takes the empty star at once, and only that night's" {
+  tab = open_quiet_tab("/")
+  tab.click("Hint, Okello, for 500 shillings")
+  expect week_of_stars(tab) == "-☆☆☆☆☆☆" and standings(tab)[0] == "Fresh stock"
+  tab.reload()
+  expect week_of_stars(tab) == "-☆☆☆☆☆☆"
+  serve_monday(tab)
+  expect tab.is_visible("You took USh 8,500 of a possible 9,000.")
+  tab.click("Open on Tuesday")
+  expect week_of_stars(tab) == "-☆☆☆☆☆☆"
+}
+
+test "notes, a harmless roll, one that comes undone and closing early leave the star to play for" {
+  tab = open_quiet_tab("/?night=7")
+  pencil(tab, "S(WE)ET", "Namuli")
+  expect week_of_stars(tab) == "☆☆☆☆☆☆☆"
+  cook(tab, "WA(SHIN)G")
+  expect said(tab).ends_with("The stork gets it.") and week_of_stars(tab) == "☆☆☆☆☆☆☆"
+  cook(tab, "B(BE)AG")
+  expect said(tab).contains("comes undone") and week_of_stars(tab) == "☆☆☆☆☆☆☆"
+  tab.click("Close early")
+  expect week_of_stars(tab) == "☆☆☆☆☆☆☆"
+  tab.click("Open up again")
+  expect week_of_stars(tab) == "☆☆☆☆☆☆☆"
+}
+
+test "a fatal roll takes the empty star at the review, for good" {
+  tab = open_quiet_tab("/?night=2")
+  cook(tab, "HE(ATE)R")
+  tab.click("Close early")
+  expect week_of_stars(tab) == "☆-☆☆☆☆☆"
+  tab.click(each("Go back to before roll 1", "Start over"))
+  expect week_of_stars(tab) == "☆-☆☆☆☆☆"
+  tab.reload()
+  expect week_of_stars(tab) == "☆-☆☆☆☆☆"
+  serve_tuesday(tab)
+  expect tab.is_visible("You took USh 12,000 of a possible 12,000.")
+  expect week_of_stars(tab) == "☆-☆☆☆☆☆"
+}
+
+test "before the review, a fatal roll leaves the star, after a reload and from elsewhere too" {
+  tab = open_quiet_tab("/?night=2")
+  other = open_quiet_tab("/?night=2")
+  cook(tab, "HE(ATE)R")
+  wait(2s)
+  expect week_of_stars(tab) == "☆☆☆☆☆☆☆" and week_of_stars(other) == "☆☆☆☆☆☆☆"
+  tab.reload()
+  expect week_of_stars(tab) == "☆☆☆☆☆☆☆"
+  tab.visit("/?night=1")
+  expect week_of_stars(tab) == "☆☆☆☆☆☆☆"
+}
+
+test "a second fatal roll doesn't give itself away by bringing the star back" {
+  tab = open_quiet_tab("/?night=2")
+  cook(tab, "HE(ATE)R")
+  tab.click("Close early")
+  tab.click("Go back to before roll 1")
+  cook(tab, "HE(ATE)R")
+  expect week_of_stars(tab) == "☆-☆☆☆☆☆"
+  tab.reload()
+  expect week_of_stars(tab) == "☆-☆☆☆☆☆"
+}
+
+test "another tab's fatal roll leaves the star until a review, though this tab's rolls replace it" {
+  first = open_quiet_tab("/?night=2")
+  second = open_quiet_tab("/?night=2")
+  first.set_storage_full(true)
+  cook(first, "L(AT)ENT")
+  first.set_storage_full(false)
+  cook(second, "HE(ATE)R")
+  cook(first, "H(EAT)ER")
+  for tab in [first, second] { expect week_of_stars(tab) == "☆☆☆☆☆☆☆" }
+  cook(first, "P(ITCH)ER MAN(ATE)E")
+  wait(2s)
+  for tab in [first, second] { expect week_of_stars(tab) == "☆-☆☆☆☆☆" }
+}
+
+test "showing the solution takes the star in both tabs" {
+  first = open_quiet_tab("/?night=2")
+  second = open_quiet_tab("/?night=2")
+  first.click("Close early")
+  first.click(css("summary", text: "Show a way to serve everyone −4,000"))
+  for tab in [first, second] { expect week_of_stars(tab) == "☆-☆☆☆☆☆" }
+  first.click("Open up again")
+  serve_tuesday(first)
+  expect first.is_visible("You took USh 8,000 of a possible 12,000.")
+}
