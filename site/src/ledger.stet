@@ -97,7 +97,19 @@ pub fn Ledger.star(self, night: Night) -> Star? {
 
 // The stall has closed at least once since the night's first fatal roll.
 fn Ledger.has_reviewed_fatal_roll(self, night: Night) -> Bool {
-  @entries.first_where(entry => entry.night == night)?.has_reviewed_fatal_roll == true
+  entry = @entries.first_where(it => it.night == night) else return false
+  entry.has_reviewed_fatal_roll else entry.must_have_reviewed_fatal_roll()
+}
+
+// An older save doesn't record reviews, but a fatal roll has had one if the stall is closed, or if
+// the roll has been taken back.
+fn Entry.must_have_reviewed_fatal_roll(self) -> Bool {
+  // This saves a replay. Only a save from before stars can hold a fatal roll and not say so.
+  may_hold_one = @has_star is none and not @moves.rolls.is_empty()
+  if not @moves.has_had_fatal_roll and not may_hold_one { return false }
+
+  game = Game.resume(@night, @moves)
+  game.moves().has_had_fatal_roll and (game.is_closed() or game.evening.first_fatal_roll() is none)
 }
 
 pub fn Ledger.record(edit self, game: Game) {

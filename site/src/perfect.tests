@@ -1,7 +1,7 @@
 import test_tabs { css, wait }
 import ./player {
   cook, is_perfect, meals, notes, open_quiet_tab, open_saved_tab, pencil, said, serve_monday,
-  standings, starred_days, stock,
+  standings, starred_days, stock, week_of_stars,
 }
 
 with test_tabs
@@ -185,4 +185,49 @@ test "an old save's night is judged before a tab that slept through it replaces 
   expect starred_days(tab).size == stars
   cook(tab, "PA(TEN)T PO(IN)T")
   expect starred_days(tab).size == stars
+}
+
+test "an old win with no star, hint or fatal roll on record has its star to play for" {
+  tuesday = `{"night":2,"moves":{},"best":12000}`
+  wednesday = `{"night":3,"moves":{"hinted":["TITAN"]}}`
+  tab = open_saved_tab(old_save([old_monday, tuesday, wednesday]))
+  expect week_of_stars(tab) == "★☆-☆☆☆☆"
+  tab.visit("/?night=2")
+  cook(tab, "H(EAT)ER P(ITCH)ER L(AT)ENT MAN(ATE)E")
+  expect week_of_stars(tab) == "★★-☆☆☆☆"
+}
+
+// This is Tuesday after HE(ATE)R, as the version that had only full stars saved it.
+const spoiled_tuesday = `{"night":2,"moves":{"rolls":[{"wrapper":"HER","filling":"ATE","opening":2}],"hinted":[],"has_closed_early":false,"notes":[],"has_had_fatal_roll":true},"has_star":false}`
+
+test "an old save's fatal roll leaves the star until its review" {
+  tab = open_saved_tab(old_save([each(old_tuesday, spoiled_tuesday)]))
+  expect week_of_stars(tab) == "☆☆☆☆☆☆☆"
+  tab.visit("/?night=2")
+  cook(tab, "L(AT)ENT")
+  expect meals(tab) == ["HEATER", "LATENT"] and week_of_stars(tab) == "☆☆☆☆☆☆☆"
+  tab.click("Close early")
+  expect week_of_stars(tab) == "☆-☆☆☆☆☆"
+}
+
+test "an old save that's at the review of a fatal roll has no star, then or afterward" {
+  tuesday = each(old_tuesday, spoiled_tuesday).replace(`early":false`, `early":true`)
+  tab = open_saved_tab(old_save([tuesday]))
+  expect week_of_stars(tab) == "☆-☆☆☆☆☆"
+  tab.visit("/?night=2")
+  tab.click("Go back to before roll 1")
+  tab.reload()
+  expect week_of_stars(tab) == "☆-☆☆☆☆☆"
+}
+
+test "nor has one whose fatal roll was taken back, even once another is made" {
+  tuesday = spoiled_tuesday.replace(`{"wrapper":"HER","filling":"ATE","opening":2}`, "")
+  tab = open_saved_tab(old_save([tuesday]))
+  expect week_of_stars(tab) == "☆-☆☆☆☆☆"
+  tab.visit("/?night=2")
+  tab.set_storage_full(each(false, true))
+  cook(tab, "HE(ATE)R")
+  expect meals(tab) == ["HEATER"] and week_of_stars(tab) == "☆-☆☆☆☆☆"
+  tab.reload()
+  expect week_of_stars(tab) == "☆-☆☆☆☆☆"
 }
