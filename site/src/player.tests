@@ -82,21 +82,23 @@ pub fn starred_days(tab: BrowserTab) -> List<Text> {
   days
 }
 
-// Reads this week's stars from the calendar, as in "★☆-☆☆☆☆", and shuts it again.
+// Reads this week's stars from the calendar, as in "★☆-☆☆☆☆", and shuts it again. Tonight's has
+// to be the one beside the takings.
 pub fn week_of_stars(tab: BrowserTab) -> Text {
   tab.click(css(".controls button:first-child"))
   week = List.filled_by(7, day => star_in(tab, ".day:nth-child({day + 1})")).join("")
+  expect star_in(tab, ".day[aria-current=true]") == tonights_star(tab)
   tab.click("Back to the stall")
   week
 }
 
-// This goes by the name that a screen reader gives the star.
+pub fn tonights_star(tab: BrowserTab) -> Text { star_in(tab, ".tonight") }
+
+// The name that a screen reader gives the star has to agree with how it's drawn.
 fn star_in(tab: BrowserTab, selector: Str) -> Text {
   star = css("{selector} [role=img]")
   if tab.count(star) == 0 { return "-" }
-  match tab.name_of(star) {
-    "Perfect night" => "★"
-    "Star to play for" => "☆"
-    else => panic("that isn't a star")
-  }
+  is_solid = tab.count(css("{selector} .perfect")) == 1
+  expect tab.name_of(star) == if is_solid { "Perfect night" } else { "Star to play for" }
+  if is_solid { "★" } else { "☆" }
 }

@@ -37,16 +37,26 @@ h1 b {
   color: var(--ink);
 }
 
-.takings { margin-inline: auto 0.4rem; color: var(--egg); font: 700 1rem var(--font-heading); }
+/* The star's place is kept when it goes, so that a hint can't make the header wrap another way. */
+.tonight {
+  display: grid;
+  grid-template-columns: auto 1em;
+  align-items: center;
+  gap: 0.25rem;
+  margin-inline: auto 0.4rem;
+}
+
+.takings { color: var(--egg); font: 700 1rem var(--font-heading); }
 .controls { display: flex; flex-wrap: wrap; align-items: center; justify-content: center; gap: 0.4rem; }
 .controls button { border: 1px solid #fff4; background: #2a2350; color: var(--paper); }
 .controls button:hover { background: #453a7a; }
 
 @media (width < 44rem) {
-  header { row-gap: 0.3rem; padding-top: 1.1rem; }
+  header { gap: 0.3rem 0.2rem; padding-top: 1.1rem; }
   header::before { top: -0.7rem; }
   h1 { padding: 0.2rem 0.4rem; border-width: 2px; font-size: 0.9rem; }
-  .takings { margin-right: 0; font-size: 0.85rem; }
+  .tonight { margin-right: 0; }
+  .takings { font-size: 0.85rem; }
   .controls { width: 100%; }
   .controls button:not(.icon) { flex: auto; padding-inline: 0.4rem; font-size: 0.8rem; }
 }

@@ -6,6 +6,7 @@ import ../play
 import ../sound
 import ./calendar { Calendar }
 import ./help { Help }
+import ./star { NightStar, star_name }
 
 pub view Masthead() {
   var shows_calendar = false
@@ -14,9 +15,14 @@ pub view Masthead() {
 
   <header id="top">
     <h1>"Roll " <b>"One Word"</b> " in Another"</h1>
-    <span class="takings" tabindex="0" data-tip="Tonight’s takings, in shillings">
-      "USh {play.game.takings().with_commas()}"
-    </span>
+    <div class="tonight">
+      <span class="takings" tabindex="0" data-tip="Tonight’s takings, in shillings">
+        "USh {play.game.takings().with_commas()}"
+      </span>
+      if play.ledger.star(@night) is some(star) {
+        <NightStar star={star} tabindex="0" data-tip={star_name(star)}/>
+      }
+    </div>
     <div class="controls">
       <button on.click={@shows_calendar = true}>
         <Icon name={icons.calendar}/>

@@ -7,8 +7,14 @@ pub table star_name(star: Star) -> Str {
   :empty => "Star to play for"
 }
 
-pub view NightStar(star: Star) {
-  <span class="night-star" class.perfect={star == :full} role="img" aria-label={star_name(star)}>
+pub view NightStar(star: Star, ...span) {
+  <span
+    class="night-star"
+    class.perfect={star == :full}
+    role="img"
+    aria-label={star_name(star)}
+    ...
+  >
     <Icon name={icons.star}/>
   </span>
 }

@@ -1,6 +1,7 @@
-import test_tabs { BrowserTab, css, wait }
+import test_tabs { BrowserTab, css, role, wait }
 import ../player {
-  cook, is_perfect, open_quiet_tab, pencil, said, serve_monday, standings, week_of_stars,
+  cook, is_perfect, open_quiet_tab, pencil, said, serve_monday, standings, tonights_star,
+  week_of_stars,
 }
 
 with test_tabs
@@ -110,4 +111,15 @@ test "showing the solution takes the star in both tabs" {
   first.click("Open up again")
   serve_tuesday(first)
   expect first.is_visible("You took USh 8,000 of a possible 12,000.")
+}
+
+test "the star beside the takings has its name as a tooltip, for the pointer and the keyboard" {
+  tab = open_quiet_tab("/")
+  tab.hover(role(:img, "Star to play for"))
+  wait(1s)
+  expect tonights_star(tab) == "☆" and tab.texts(role(:tooltip)) == ["Star to play for"]
+  serve_monday(tab)
+  tab.press_in(css(".takings"), "tab")
+  wait(1s)
+  expect tonights_star(tab) == "★" and tab.texts(role(:tooltip)) == ["Perfect night"]
 }
