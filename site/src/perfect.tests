@@ -80,7 +80,7 @@ test "before the review, a fatal roll shows just as the right one would" {
     cook(tab, roll)
     wait(2s)
     tab.click("Tuesday, week 1")
-    shown = tab.texts(css("header, .queue, .stove, dialog"))
+    shown = (tab.texts(css("header, .queue, .stove, dialog")), tab.count(css(".night-star")))
     tab.close()
     shown
   })

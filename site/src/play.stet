@@ -2,7 +2,7 @@
 import router
 import storage
 import ./game { Game, Moves, Serving, Tally }
-import ./ledger { Ledger, has_unreadable_nights, read_ledger }
+import ./ledger { Ledger, Star, has_unreadable_nights, read_ledger }
 import ./nights { Night }
 import ./pan { Pan }
 import ./roll { Roll, Word }
@@ -40,6 +40,8 @@ pub var outcome: Outcome? = none
 
 pub var shows_solution = false
 
+var star_before_roll: Star? = none
+
 // The solution never shows unpaid, and isn't left open for the next review.
 tested claim if @shows_solution { @is_reviewing and @game.solution_price() == 0 }
 
@@ -55,6 +57,13 @@ tested claim night_on_load() == @game.night
 // The pan never holds an ingredient that's been used, or is from another night.
 tested claim if @pan.wrapper is some(word) { @stall.wrappers.has(word) }
 tested claim if @pan.filling is some(word) { @stall.fillings.has(word) }
+
+// A roll that closes the stall is saved at once, but the star that it costs waits for the review.
+pub fn star(night: Night) -> Star? {
+  if @ledger.star(night) is some(standing) { return standing }
+  awaits_review = night == @game.night and @game.is_closed() and not @is_reviewing
+  if awaits_review { @star_before_roll } else { none }
+}
 
 pub fn dismiss_damage() { @shows_damage = false }
 
@@ -89,9 +98,7 @@ pub fn roll_up() {
     serving = @game.servings().last() else panic("a roll that's made is served")
     @outcome = :made(serving)
     @pan = Pan()
-    save()
-    sound.play(tune_for(has_served: serving.eater is not none))
-    admire_roll()
+    finish_rolling(has_served: serving.eater is not none)
   } else {
     @outcome = :undone(roll)
     sound.play(:undone)
@@ -103,8 +110,13 @@ pub fn cook_plan() {
   @outcome = :cooked(tally)
   @pan = Pan()
   if tally.served + tally.wasted == 0 { return sound.play(:undone) }
+  finish_rolling(has_served: tally.served > 0)
+}
+
+fn finish_rolling(has_served: Bool) {
+  @star_before_roll = @ledger.star(@game.night)
   save()
-  sound.play(tune_for(has_served: tally.served > 0))
+  sound.play(tune_for(has_served))
   admire_roll()
 }
 

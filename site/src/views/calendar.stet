@@ -48,7 +48,7 @@ pub view Calendar(on.close) {
           }
         >
           <b>{nights.weekday(night).title}</b>
-          if play.ledger.star(night) is some(star) { <NightStar star={star}/> }
+          if play.star(night) is some(star) { <NightStar star={star}/> }
           <Standing night={night}/>
         </button>
       }

@@ -19,7 +19,7 @@ pub view Masthead() {
       <span class="takings" tabindex="0" data-tip="Tonight’s takings, in shillings">
         "USh {play.game.takings().with_commas()}"
       </span>
-      if play.ledger.star(@night) is some(star) {
+      if play.star(@night) is some(star) {
         <NightStar star={star} tabindex="0" data-tip={star_name(star)}/>
       }
     </div>

@@ -77,6 +77,33 @@ test "before the review, a fatal roll leaves the star, after a reload and from e
   expect week_of_stars(tab) == "☆☆☆☆☆☆☆"
 }
 
+test "when a roll closes the stall, the star stays as it was until the review appears" {
+  tab = open_quiet_tab("/?night=2")
+  is_planned = each(false, true)
+  for week in ["☆☆☆☆☆☆☆", "☆-☆☆☆☆☆"] {
+    cook(tab, "HE(ATE)R P(ITCH)ER")
+    if is_planned {
+      pencil(tab, "L(AT)ENT", "Musa")
+      tab.click("Cook the plan")
+    } else {
+      cook(tab, "L(AT)ENT")
+    }
+
+    expect tab.is_disabled("Close early") and week_of_stars(tab) == week
+    expect tab.count(css(".closing")) == 0
+    wait(2s)
+    expect tab.is_visible("1 customer went hungry") and week_of_stars(tab) == "☆-☆☆☆☆☆"
+    tab.click("Start over")
+  }
+}
+
+test "a hint doesn't wait for the last roll to be admired" {
+  tab = open_quiet_tab("/")
+  cook(tab, "PA(TEN)T")
+  tab.click("Hint, Okello, for 500 shillings")
+  expect tonights_star(tab) == "-"
+}
+
 test "a second fatal roll doesn't give itself away by bringing the star back" {
   tab = open_quiet_tab("/?night=2")
   cook(tab, "HE(ATE)R")
