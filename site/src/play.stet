@@ -45,6 +45,9 @@ var star_before_roll: Star? = none
 // The solution never shows unpaid, and isn't left open for the next review.
 tested claim if @shows_solution { @is_reviewing and @game.solution_price() == 0 }
 
+// Once everyone has eaten, the review settles the star one way or the other.
+tested claim if @is_reviewing and @game.has_fed_everyone() { star(@game.night) != :empty }
+
 // Every move is in the ledger, even after a save has failed. The last case is for a stale save.
 tested claim @ledger.moves(@game.night) == @game.moves() or saved_game(@game.night) == @game
 

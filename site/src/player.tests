@@ -74,6 +74,8 @@ pub fn marks(tab: BrowserTab) -> Text {
 
 pub fn is_perfect(tab: BrowserTab) -> Bool { tab.is_visible("A perfect night!") }
 
+pub fn why_no_star(tab: BrowserTab) -> Text { tab.texts(css(".no-star")).join("") }
+
 // Reads which of this week's days have a star, and shuts the calendar again.
 pub fn starred_days(tab: BrowserTab) -> List<Text> {
   tab.click(css(".controls button:first-child"))

@@ -1,10 +1,13 @@
 // What the closing review has to say about a game.
 import ./evening { next_roll_is_allowed }
 import ./game { Game, Serving }
+import ./ledger { Star }
 import ./people { Person }
 import ./roll { fills }
 
 pub type Verdict = all_fed | closed_early | spoiled(Mistake)
+
+pub type Flaw = hint | fatal_roll | hint_and_fatal_roll
 
 pub data Mistake {
   // This counts the rolls that came before.
@@ -35,6 +38,15 @@ pub fn verdict(game: Game) -> Verdict {
 
   if game.evening.first_fatal_roll() is some(at) { return :spoiled(explain(game, at)) }
   if game.has_fed_everyone() { :all_fed } else { :closed_early }
+}
+
+// Returns why the night has no star, though everyone ate.
+pub fn flaw(game: Game, star: Star?) -> Flaw? {
+  if star == :full or not game.has_fed_everyone() { return none }
+  moves = game.moves()
+  if moves.is_faultless() { return none }
+  if moves.hinted.is_empty() { return :fatal_roll }
+  if moves.has_had_fatal_roll { :hint_and_fatal_roll } else { :hint }
 }
 
 // Returns the customers as they could have been served, keeping the rolls before any mistake.

@@ -20,6 +20,7 @@ h3 { margin: 0 0 0.4rem; }
 p { margin: 0; }
 .perfect { display: flex; align-items: center; gap: 0.4rem; color: var(--leaf); font: 700 1.2rem var(--font-heading); }
 .perfect :global(svg) { color: var(--scorch); fill: var(--egg); }
+.no-star { font-weight: 700; }
 .verdict:has(+ .reason) { color: #a52a16; font-weight: 700; }
 button { align-items: center; min-height: 2.75rem; padding-inline: 1rem; font-size: 1rem; }
 button.primary { background: var(--tomato); color: white; }

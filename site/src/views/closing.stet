@@ -3,7 +3,7 @@ import icons { Icon }
 import ../game { Serving }
 import ../nights { Night }
 import ../play
-import ../review { Mistake }
+import ../review { Flaw, Mistake }
 import ./rolled { Rolled }
 
 pub view Closing() {
@@ -22,6 +22,8 @@ pub view Closing() {
       </h2>
       if play.game.is_perfect() {
         <p class="perfect"><Icon name={icons.star}/>"A perfect night!"</p>
+      } else if review.flaw(play.game, play.star(play.game.night)) is some(flaw) {
+        <p class="no-star">"No star: {describe(flaw)}."</p>
       }
       <p class="verdict">
         match @verdict {
@@ -83,6 +85,12 @@ view Servings(servings: [Serving], fatal_at: Int?) {
       </li>
     }
   </ol>
+}
+
+table describe(flaw: Flaw) -> Str {
+  :hint => "you took a hint"
+  :fatal_roll => "an earlier roll ran the stock short"
+  :hint_and_fatal_roll => "you took a hint, and an earlier roll ran the stock short"
 }
 
 fn blame(mistake: Mistake) -> Text {

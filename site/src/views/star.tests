@@ -1,7 +1,7 @@
 import test_tabs { BrowserTab, css, role, wait }
 import ../player {
   cook, is_perfect, open_quiet_tab, pencil, said, serve_monday, standings, tonights_star,
-  week_of_stars,
+  week_of_stars, why_no_star,
 }
 
 with test_tabs
@@ -17,12 +17,12 @@ test "every night has a star to play for, and one that's earned stays full" {
   tab.visit("/?night=1")
   expect week_of_stars(tab) == "☆☆☆☆☆☆☆"
   serve_monday(tab)
-  expect is_perfect(tab) and week_of_stars(tab) == "★☆☆☆☆☆☆"
+  expect is_perfect(tab) and why_no_star(tab) == "" and week_of_stars(tab) == "★☆☆☆☆☆☆"
   tab.click("Start over")
   tab.click("Hint, Okello, for 500 shillings")
   serve_monday(tab)
   expect tab.is_visible("You took USh 8,500 of a possible 9,000.")
-  expect not is_perfect(tab) and week_of_stars(tab) == "★☆☆☆☆☆☆"
+  expect not is_perfect(tab) and why_no_star(tab) == "" and week_of_stars(tab) == "★☆☆☆☆☆☆"
 }
 
 test "a hint takes the empty star at once, and only that night's" {
@@ -33,6 +33,7 @@ test "a hint takes the empty star at once, and only that night's" {
   expect week_of_stars(tab) == "-☆☆☆☆☆☆"
   serve_monday(tab)
   expect tab.is_visible("You took USh 8,500 of a possible 9,000.")
+  expect why_no_star(tab) == "No star: you took a hint."
   tab.click("Open on Tuesday")
   expect week_of_stars(tab) == "-☆☆☆☆☆☆"
 }
@@ -55,13 +56,14 @@ test "a fatal roll takes the empty star at the review, for good" {
   tab = open_quiet_tab("/?night=2")
   cook(tab, "HE(ATE)R")
   tab.click("Close early")
-  expect week_of_stars(tab) == "☆-☆☆☆☆☆"
+  expect week_of_stars(tab) == "☆-☆☆☆☆☆" and why_no_star(tab) == ""
   tab.click(each("Go back to before roll 1", "Start over"))
   expect week_of_stars(tab) == "☆-☆☆☆☆☆"
   tab.reload()
   expect week_of_stars(tab) == "☆-☆☆☆☆☆"
   serve_tuesday(tab)
   expect tab.is_visible("You took USh 12,000 of a possible 12,000.")
+  expect why_no_star(tab) == "No star: an earlier roll ran the stock short."
   expect week_of_stars(tab) == "☆-☆☆☆☆☆"
 }
 
@@ -126,7 +128,10 @@ test "another tab's fatal roll leaves the star until a review, though this tab's
   for tab in [first, second] { expect week_of_stars(tab) == "☆☆☆☆☆☆☆" }
   cook(first, "P(ITCH)ER MAN(ATE)E")
   wait(2s)
-  for tab in [first, second] { expect week_of_stars(tab) == "☆-☆☆☆☆☆" }
+  for tab in [first, second] {
+    expect week_of_stars(tab) == "☆-☆☆☆☆☆"
+    expect why_no_star(tab) == "No star: an earlier roll ran the stock short."
+  }
 }
 
 test "showing the solution takes the star in both tabs" {
@@ -138,6 +143,18 @@ test "showing the solution takes the star in both tabs" {
   first.click("Open up again")
   serve_tuesday(first)
   expect first.is_visible("You took USh 8,000 of a possible 12,000.")
+  for tab in [first, second] { expect why_no_star(tab) == "No star: you took a hint." }
+}
+
+test "the review names both a hint and a fatal roll" {
+  tab = open_quiet_tab("/")
+  cook(tab, "PA(IN)T")
+  tab.click("Close early")
+  tab.click(css("summary", text: "Show a way to serve everyone −3,000"))
+  tab.click("Start over")
+  serve_monday(tab)
+  expect tab.is_visible("You took USh 6,000 of a possible 9,000.")
+  expect why_no_star(tab) == "No star: you took a hint, and an earlier roll ran the stock short."
 }
 
 test "the star beside the takings has its name as a tooltip, for the pointer and the keyboard" {
