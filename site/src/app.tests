@@ -165,6 +165,7 @@ test "the rules explain notes, the plan and a perfect night" {
     "Used up",
     "Cook the plan",
     "A perfect night earns a star",
+    "An empty star",
   ] {
     expect tab.has_text(css("dialog"), words)
   }

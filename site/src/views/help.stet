@@ -49,6 +49,9 @@ pub view Help(on.close) {
       <li>
         "A perfect night earns a star in the calendar. Feed everyone, without ever taking a hint that night, or making a roll that the review would blame. Going back or starting over won’t forgive one."
       </li>
+      <li>
+        "An empty star, in the calendar or beside the takings, is still to play for, and goes when you take a hint or the review blames a roll."
+      </li>
     </ul>
     <div class="wide-only"><shortcuts.Sheet commands={keys.commands}/></div>
     <footer><button class="primary" on.click={on.close()}>"Back to the stall"</button></footer>
