@@ -3,7 +3,7 @@ import test_tabs { BrowserTab, css, role, wait }
 import ./helpers { rolled }
 import ./ledger { Ledger, read_ledger }
 import ./people { person_at }
-import ./player { cook, is_perfect, meals, open_quiet_tab, pencil }
+import ./player { cook, is_perfect, meals, open_quiet_tab, pencil, tonights_star, why_no_star }
 
 with test_tabs
 
@@ -26,6 +26,8 @@ data Standing {
   // The day's blunder is fatal, and is taken back by the next move.
   holds_blunder: Bool = false,
   has_blundered: Bool = false,
+  // A review has been shown since then.
+  knows_of_blunder: Bool = false,
   has_star: Bool = false,
 }
 
@@ -135,6 +137,7 @@ fn Cook.sees(self, day: Day, stored: Book) -> Standing {
     hints: List.filled_by(4, place => max(mine.hints[place], theirs.hints[place])),
     best: max(mine.best, theirs.best),
     has_blundered: mine.has_blundered or theirs.has_blundered,
+    knows_of_blunder: mine.knows_of_blunder or theirs.knows_of_blunder,
     has_star: mine.has_star or theirs.has_star,
   }
 }
@@ -147,8 +150,13 @@ fn make(tab: BrowserTab, day: Day, move: Move, before: Standing) -> Standing {
     tab.click("Close early")
     tab.click("Go back to before roll 1")
     now.holds_blunder = false
+    now.see_review()
   } else if now.fed == everyone or move == :start_over or (move == :blunder and now.fed > 0) {
-    if now.fed < everyone { tab.click("Close early") }
+    if now.fed < everyone {
+      tab.click("Close early")
+      now.see_review()
+    }
+
     tab.click("Start over")
     now.fed = 0
     now.has_note = false
@@ -169,6 +177,7 @@ fn make(tab: BrowserTab, day: Day, move: Move, before: Standing) -> Standing {
     tab.click("Close early")
     tab.click(css("summary"))
     tab.click("Open up again")
+    now.see_review()
     for place in now.fed..everyone { now.hints[place] = 2 }
   } else if move == :hint and now.hints[now.fed] < 2 {
     tab.click(css(".customer:nth-child({now.fed + 1}) .ask"))
@@ -179,11 +188,18 @@ fn make(tab: BrowserTab, day: Day, move: Move, before: Standing) -> Standing {
     if now.fed == everyone {
       now.best = max(now.best, 3000 * everyone - 500 * now.hints.sum())
       if now.hints.sum() == 0 and not now.has_blundered { now.has_star = true }
+      now.see_review()
     }
   }
 
   if now.fed == everyone { wait(2s) }
   now
+}
+
+fn Standing.see_review(edit self) { @knows_of_blunder = @has_blundered }
+
+fn Standing.star(self) -> Str {
+  if @has_star { "★" } else if @hints.sum() > 0 or @knows_of_blunder { "-" } else { "☆" }
 }
 
 fn stored_text(tab: BrowserTab) -> Text { tab.stored(:local, "ledger") else "" }
@@ -213,6 +229,11 @@ fn Cook.expect_shown(self, stored: Book) {
   expect @tab.count(css(".note")) == if standing.has_note and not has_fed_everyone { 1 } else { 0 }
   expect is_perfect(@tab)
     == (has_fed_everyone and standing.hints.sum() == 0 and not standing.has_blundered)
+  expect tonights_star(@tab) == standing.star()
+  reason = why_no_star(@tab)
+  owes_reason = has_fed_everyone and not standing.has_star
+  expect reason.contains("hint") == (owes_reason and standing.hints.sum() > 0)
+  expect reason.contains("earlier roll") == (owes_reason and standing.has_blundered)
   offers = standing.hints[standing.fed..@day.rolls.size].filter(hints => hints < 2)
   expect @tab.texts(css(".ask")) == offers.map(hints => "{["Hint", "Tell me"][hints]} −500")
 }

@@ -88,8 +88,8 @@ view Servings(servings: [Serving], fatal_at: Int?) {
 }
 
 table describe(flaw: Flaw) -> Str {
-  :hint => "you took a hint"
-  :fatal_roll => "an earlier roll ran the stock short"
+  :hint                => "you took a hint"
+  :fatal_roll          => "an earlier roll ran the stock short"
   :hint_and_fatal_roll => "you took a hint, and an earlier roll ran the stock short"
 }
 
