@@ -35,6 +35,7 @@ pub fn Moves.with_past_of(self, other: Moves) -> Moves {
     result.hints_for(order) == max(@hints_for(order), other.hints_for(order))
   }
 
+  claim result.hinted.is_empty() == (@hinted.is_empty() and other.hinted.is_empty())
   claim if @has_past_of(other) { identical(result, self) }
 
   var merged = Moves { ..self, has_had_fatal_roll: @has_had_fatal_roll or other.has_had_fatal_roll }

@@ -27,6 +27,12 @@ pub type Ledger { pub readonly last_night: Night = 1, entries: List<Entry> = [] 
   claim every method {
     every night: Night { @has_star(night) or not (old self).has_star(night) }
   }
+  // An empty star that has gone never comes back, since that could give a later roll away.
+  claim every method {
+    every night: Night {
+      @is_known_spoiled(night) or not (old self).is_known_spoiled(night)
+    }
+  }
 
 pub Ledger is Json
 
@@ -34,6 +40,8 @@ pub fn Ledger.new() -> Ledger {
   claim every night: Night {
     result.best(night) is none and result.moves(night) == Moves {} and not result.has_star(night)
   }
+
+  claim every night: Night { result.star(night) == :empty }
 
   Ledger {}
 }
@@ -90,6 +98,9 @@ pub fn Ledger.shows_star(self, night: Night) -> Bool {
 // An empty star is still to play for, as far as the player knows. If it went before a fatal roll's
 // review, it would give the roll away.
 pub fn Ledger.star(self, night: Night) -> Star? {
+  claim (result == :full) == @shows_star(night)
+  claim (result is none) == (@is_known_spoiled(night) and not @shows_star(night))
+
   if @shows_star(night) { return :full }
   if not @moves(night).hinted.is_empty() or @has_reviewed_fatal_roll(night) { return none }
   :empty
@@ -98,18 +109,19 @@ pub fn Ledger.star(self, night: Night) -> Star? {
 // The stall has closed at least once since the night's first fatal roll.
 fn Ledger.has_reviewed_fatal_roll(self, night: Night) -> Bool {
   entry = @entries.first_where(it => it.night == night) else return false
-  entry.has_reviewed_fatal_roll else entry.must_have_reviewed_fatal_roll()
+  entry.has_reviewed_fatal_roll else (entry.infer_review() == true)
 }
 
 // An older save doesn't record reviews, but a fatal roll has had one if the stall is closed, or if
-// the roll has been taken back.
-fn Entry.must_have_reviewed_fatal_roll(self) -> Bool {
+// the roll has been taken back. Returns none if the night has had no fatal roll.
+fn Entry.infer_review(self) -> Bool? {
   // This saves a replay. Only a save from before stars can hold a fatal roll and not say so.
   may_hold_one = @has_star is none and not @moves.rolls.is_empty()
-  if not @moves.has_had_fatal_roll and not may_hold_one { return false }
+  if not @moves.has_had_fatal_roll and not may_hold_one { return none }
 
   game = Game.resume(@night, @moves)
-  game.moves().has_had_fatal_roll and (game.is_closed() or game.evening.first_fatal_roll() is none)
+  if not game.moves().has_had_fatal_roll { return none }
+  game.is_closed() or game.evening.first_fatal_roll() is none
 }
 
 pub fn Ledger.record(edit self, game: Game) {
@@ -124,6 +136,24 @@ pub fn Ledger.record(edit self, game: Game) {
   // A star is earned by a perfect evening, but never after a hint or a fatal roll on that night.
   claim @has_star(game.night)
     == (old @has_star(game.night) or (game.is_perfect() and old @moves(game.night).is_faultless()))
+
+  claim @has_reviewed_fatal_roll(game.night)
+    == (old @has_reviewed_fatal_roll(game.night)
+      or (game.is_closed() and @moves(game.night).has_had_fatal_roll))
+
+  // No roll at an open stall, however bad, shows in the star.
+  claim if old @star(game.night) == :empty
+      and not game.is_closed()
+      and game.moves().hinted.is_empty() {
+    @star(game.night) is not none
+  }
+
+  // Nobody loses an empty star without a hint or a fatal roll, or leaves a review with a false one.
+  claim if old @star(game.night) == :empty and @moves(game.night).is_faultless() {
+    @star(game.night) is not none
+  }
+
+  claim if game.is_closed() and @star(game.night) == :empty { @moves(game.night).is_faultless() }
 
   // The other nights are left as they were.
   claim every night: Night {
@@ -148,6 +178,11 @@ pub fn Ledger.merge(edit self, later: Ledger) {
   }
 
   claim every night: Night {
+    @has_reviewed_fatal_roll(night)
+      == ((old self).has_reviewed_fatal_roll(night) or later.has_reviewed_fatal_roll(night))
+  }
+
+  claim every night: Night {
     if later.entries.any(entry => entry.night == night) {
       identical(@moves(night), later.moves(night).with_past_of((old self).moves(night)))
     } else {
@@ -161,6 +196,8 @@ pub fn Ledger.merge(edit self, later: Ledger) {
         identical(@moves(night), later.moves(night).with_past_of((old self).moves(night)))
           and @best(night) == higher((old self).best(night), later.best(night))
           and @has_star(night) == ((old self).has_star(night) or later.has_star(night))
+          and @has_reviewed_fatal_roll(night)
+            == ((old self).has_reviewed_fatal_roll(night) or later.has_reviewed_fatal_roll(night))
       } else {
         @agrees_with(old self, night)
       }
@@ -197,6 +234,8 @@ fn Ledger.enter(
   claim identical(@moves(night), moves.with_past_of(old @moves(night)))
   claim @best(night) == higher(old @best(night), best)
   claim @has_star(night) == (old @has_star(night) or has_star)
+  claim @has_reviewed_fatal_roll(night)
+    == (old @has_reviewed_fatal_roll(night) or has_reviewed_fatal_roll)
   claim every other: Night {
     if other != night { @agrees_with(old self, other) }
   }
@@ -222,10 +261,15 @@ fn higher(one: Int?, other: Int?) -> Int? {
   max(first, other else first)
 }
 
+spec fn Ledger.is_known_spoiled(self, night: Night) -> Bool {
+  @moves(night).hinted.size > 0 or @has_reviewed_fatal_roll(night)
+}
+
 spec fn Ledger.agrees_with(self, other: Ledger, night: Night) -> Bool {
   identical(@moves(night), other.moves(night))
     and @best(night) == other.best(night)
     and @has_star(night) == other.has_star(night)
+    and @has_reviewed_fatal_roll(night) == other.has_reviewed_fatal_roll(night)
 }
 
 // No night's best takings fall, or are forgotten.

@@ -42,6 +42,14 @@ pub fn verdict(game: Game) -> Verdict {
 
 // Returns why the night has no star, though everyone ate.
 pub fn flaw(game: Game, star: Star?) -> Flaw? {
+  // A win with no star is never left unexplained, and nobody is blamed for what they didn't do.
+  claim (result is not none)
+    == (game.has_fed_everyone() and star != :full and not game.is_perfect())
+  claim if result is some(named) {
+    (named != :fatal_roll) == (game.moves().hinted.size > 0)
+      and (named != :hint) == game.moves().has_had_fatal_roll
+  }
+
   if star == :full or not game.has_fed_everyone() { return none }
   moves = game.moves()
   if moves.is_faultless() { return none }
