@@ -59,14 +59,15 @@ Decided here, where the brief is silent:
 
 - Every move is saved at once, pencilling and rubbing out included. If storage is full, the player is warned and can play on, hints and solution included, but a reload loses what wasn't saved.
 - Once there's room, a tab's next move saves all that it has played, on every night, and the warning goes. What other tabs saved meanwhile is kept.
-- If two tabs played the same night, the save has the rolls and notes of the one that saved last, the higher best, and each customer's larger number of hints. A star or a fatal roll from either counts. Just looking at a night isn't playing it.
+- If two tabs played the same night, the save has the rolls and notes of the one that saved last, the higher best, and each customer's larger number of hints. A star or a fatal roll from either counts, and an empty star that has gone in either stays gone. Just looking at a night isn't playing it.
 - If the page opens on a save in which any night, or the whole, can't be read, those nights start afresh, and a message says so until it's dismissed. It doesn't return once a move has been saved. The old text stays in the browser, under `ledger.replaced` or `ledger.unread`. Damage that loses no night, such as a bad number for the last night played, brings no message.
 
 ## Limits
 
 - The pan spells whatever the player builds, rude or not.
 - A browser has no lock on its storage, so if two tabs save within a few milliseconds, one's move may be lost.
-- Saves from before there were stars don't record past mistakes, so each of their nights is judged by the rolls and hints that it holds. A fatal roll that had been taken back is forgiven, and a win that had been started over has no star.
+- Saves from before there were stars don't record past mistakes, so each of their nights is judged by the rolls and hints that it holds. A fatal roll that had been taken back is forgiven, and a win that had been started over has its star to play for.
+- Saves from before there were empty stars don't record reviews. A fatal roll in one counts as reviewed if the stall is closed, or no such roll is still among the night's rolls. So a night that was saved between a second fatal roll and its review shows an empty star until then. A tab that's still running that version drops the record when it saves, and each night is then judged in this way.
 - A fatal roll that full storage couldn't save is forgotten by a reload, as a hint is. Until it's saved, another tab doesn't know of it, and can earn the star.
 - A tab that's still running the version from before stars drops every note, star and remembered fatal roll when it saves. Each night is then judged as in an old save.
 - The 364 nights stay as they were published, repeats included. Nights 155 and 267 are the same puzzle in another order, STINKY is ordered on 62 nights, and the year uses only 229 of the list's 288 clues.
@@ -87,6 +88,8 @@ The proofs are about plain values, and stop where the page takes over, in play.s
 - **Warnings and marks.** A note is used up exactly when its chapati or omelet has gone, and clashes exactly when it isn't, and shares one with another such note. An ingredient's mark goes by how many of those notes have it. All of this is worked out from the notes and the stock alone, in a file that's given no orders and no word list (plan.stet).
 - **Cooking the plan** happens exactly when a note shows and none has a warning, and otherwise changes nothing. It leaves the very game that trying each of those rolls by hand would, in order. Its counts add up to the notes, unless the stall closed (game.stet). How the rolls are split between "served" and "to the stork" is only tested.
 - **A perfect night.** A game remembers a fatal roll exactly when a roll leaves no way to serve everyone, and no move forgets one. It's perfect exactly when everyone ate, with no hint and no such roll (game.stet). Recording a game gives a star exactly when it's perfect, and that ledger has no hint or fatal roll for the night. Merging keeps a star or a fatal roll from either ledger and invents neither, and no change to a ledger loses one (ledger.stet). That the page takes in another tab's hints and fatal rolls before it records, and all about old saves' stars, is only tested.
+- **The empty star.** A night without its full star has an empty one exactly when the ledger has no hint for it, and no fatal roll that's been reviewed. Recording a game counts a fatal roll as reviewed exactly when it already was, or the stall is closed. So no roll at an open stall takes an empty star, and nor does any evening on a night with no hint or fatal roll. Merging keeps a review from either ledger and invents none, and no change to a ledger brings back an empty star that a hint or a review took (ledger.stet). How an older save's reviews are worked out, and that the page keeps the star through the pause before a review, are only tested.
+- **The reason for no star** is given exactly when everyone ate, the evening isn't perfect and the night has no full star. It names a hint exactly when there was one, and likewise a fatal roll (review.stet). Its wording is only tested.
 - **Saves.** Any game's moves bring it back just as it was, and any other moves still give a game that keeps the rules (game.stet). Recording a game keeps those moves, with any further hints or fatal roll that the night already had, and leaves the other nights as they were. It changes the best only when everyone ate, to the better of the old best and tonight's. Merging two ledgers keeps the later one's rolls and notes for the nights that it has, the higher best and each customer's larger number of hints, and leaves the other nights alone. No change to a ledger lowers a best or drops a hint (ledger.stet).
 - **The pan** opens a wrapper between any two of its letters, and nowhere else. Its roll is the wrapper, filling and gap that it holds, and picking one ingredient leaves the other alone. Filled from a note, it holds that very roll (pan.stet).
 
@@ -97,9 +100,10 @@ The proofs are about plain values, and stop where the page takes over, in play.s
 - That a fatal roll always took from someone, that the review leaves nobody out whom it took from, and that there was another way to roll a wanted word. These are tried on every night's opening traps, and on drawn games from the whole year.
 - That a game survives being written as JSON and read back, and that a save from the first version still loads. A save is checked as it's read, and a bad value in one night leaves the other nights alone. The proofs that bests, hints and stars are kept don't cover reading a save.
 - That a night in a save from before stars is judged by its rolls and hints, and keeps that star or fatal roll once it's played again.
+- That the star beside the takings is tonight's in the calendar, and that both have the right name. That one is solid and the other hollow was checked in pictures.
 - That notes leave the review and the solution as they were, on drawn plans from the whole year, and that the page shows no fatal roll before the review.
 - That saving resumes once there's room, and merges with the newest save. Two tabs make drawn moves while storage fills and empties, and after each one, both pages and the save are compared with a model (two_tabs.tests).
-- That the page calls the right rule and keeps its answer, as when it charges for showing the solution. After every event in a page test, the game has to be in the ledger, and that has to be saved unless the latest try failed. A solution that shows has to be paid for, a reload has to open the same night, and whatever is in the pan has to be in stock (play.stet).
+- That the page calls the right rule and keeps its answer, as when it charges for showing the solution. After every event in a page test, the game has to be in the ledger, and that has to be saved unless the latest try failed. A solution that shows has to be paid for, a review in which everyone ate can't leave an empty star, a reload has to open the same night, and whatever is in the pan has to be in stock (play.stet).
 - All that the page shows and does, including the review's wording and its roll number, the prices, hints, links, keys, the focus, reloads, two tabs, a damaged save and a phone's width. A fresh night 7 fits 390×844 and 820×700, and notes cover no clue or hint at five sizes. That's with the test machine's fonts, and a night with longer clues can be taller.
 
 No test can say that a clue is fair or that the tunes sound right, and nobody has listened to them.
