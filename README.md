@@ -74,31 +74,60 @@ Decided here, where the brief is silent:
 
 ## What's proved
 
-The proofs are about plain values, and stop where the page takes over, in play.stet and the views. Those in roll, stall and evening hold for any stock, in which a word that's in a tray twice counts as one ingredient, and the rest for any game on any night. They're about calls that return, so they don't say that nothing panics, except where that's said below. They also assume that a night's stock does get made, which is tested for all 364.
+The proofs cover the game's rules, on every night. They share three gaps:
 
-- **Rule 1.** A roll's word is its whole filling with its wrapper round it, and a letter or more on each side (roll.stet).
-- **Rule 2.** An evening's rolls all come from its stock, and no two share a wrapper or a filling (evening.stet). A roll is accepted exactly when the stall is open, its ingredients are stocked and unused, and its word is listed. One that's refused changes nothing (game.stet).
-- **Rule 3.** An evening opens exactly when its orders are different listed words, and some rolls would serve them all. The search for those rolls never gives a wrong answer, and never misses one (stall.stet). The generator isn't proved, so the rule is checked each time that a night opens, and a night that failed would panic. That all 364 nights pass the check is tested, one by one.
-- **Rule 4.** The review blames a roll exactly when everyone can no longer be served. They still could at every point before that roll, and couldn't just after it. It finds that everyone ate exactly when they did (review.stet).
-- **The solution** serves everyone from the night's stock, uses no ingredient twice, and gives each roll to someone who ordered it. It keeps the player's rolls that fed someone before the mistake. If the review names someone whom an ingredient could have fed, the solution feeds them with it. Working out the review and the solution can't panic, short of running out of stack or memory (review.stet).
-- **Closing and going back.** The stall is closed exactly when the player closed it, or nobody else can be served. Going back keeps the hints, and just the rolls before the fatal one. It leaves a night that can be won, and an open stall if anyone is waiting. A new game has no rolls or hints, and starting over leaves no rolls and the same hints (game.stet).
-- **Meals and money.** An order is filled by the first roll that spells it, and the stork gets the other rolls. A hint is given exactly when the stall is open, and that customer is waiting and has one left. The takings are a price and a tip, less their hints, from each customer who ate. Feeding everyone with no hints earns all that the review calls possible (game.stet). Hints never cost more than the tip (customer.stet).
-- **Paying for the solution** takes every remaining hint of those who are hungry, and none from anyone else. Those hints come to the price that was quoted, after which the price is nothing, and the takings so far stay as they were. No change to a game gives back a hint (game.stet).
-- **Notes.** A roll can be pencilled exactly when the stall is open and that customer is waiting. Pencilling or rubbing out changes that one note, and nothing else in the game. The notes that show are just those of waiting customers at an open stall, in queue order. Starting over rubs them all out, and rolling, hints, closing and going back keep them (game.stet).
-- **Warnings and marks.** A note is used up exactly when its chapati or omelet has gone, and clashes exactly when it isn't, and shares one with another such note. An ingredient's mark goes by how many of those notes have it. All of this is worked out from the notes and the stock alone, in a file that's given no orders and no word list (plan.stet).
-- **Cooking the plan** happens exactly when a note shows and none has a warning, and otherwise changes nothing. It leaves the very game that trying each of those rolls by hand would, in order. Its counts add up to the notes, unless the stall closed (game.stet). How the rolls are split between "served" and "to the stork" is only tested.
-- **A perfect night.** A game remembers a fatal roll exactly when a roll leaves no way to serve everyone, and no move forgets one. It's perfect exactly when everyone ate, with no hint and no such roll (game.stet). Recording a game gives a star exactly when it's perfect, and that ledger has no hint or fatal roll for the night. Merging keeps a star or a fatal roll from either ledger and invents neither, and no change to a ledger loses one (ledger.stet). That the page takes in another tab's hints and fatal rolls before it records, and all about old saves' stars, is only tested.
-- **The empty star.** A night without its full star has an empty one exactly when the ledger has no hint for it, and no fatal roll that's been reviewed. Recording a game counts a fatal roll as reviewed exactly when it already was, or the stall is closed. So no roll at an open stall takes an empty star, and nor does any evening on a night with no hint or fatal roll. Merging keeps a review from either ledger and invents none, and no change to a ledger brings back an empty star that a hint or a review took (ledger.stet). How an older save's reviews are worked out, and that the page keeps the star through the pause before a review, are only tested.
-- **The reason for no star** is given exactly when everyone ate, the evening isn't perfect and the night has no full star. It names a hint exactly when there was one, and likewise a fatal roll (review.stet). Its wording is only tested.
-- **Saves.** Any game's moves bring it back just as it was, and any other moves still give a game that keeps the rules (game.stet). Recording a game keeps those moves, with any further hints or fatal roll that the night already had, and leaves the other nights as they were. It changes the best only when everyone ate, to the better of the old best and tonight's. Merging two ledgers keeps the later one's rolls and notes for the nights that it has, the higher best and each customer's larger number of hints, and leaves the other nights alone. No change to a ledger lowers a best or drops a hint (ledger.stet).
-- **The pan** opens a wrapper between any two of its letters, and nowhere else. Its roll is the wrapper, filling and gap that it holds, and picking one ingredient leaves the other alone. Filled from a note, it holds that very roll (pan.stet).
+- They stop where the page takes over. That it calls the right rule, shows the answer in the right words and saves it is only tested.
+- They don't cover reading a save from the browser, or working out the stars of an older version's save. A damaged save can lose takings, hints and stars.
+- They don't rule out a crash, except where that's said below.
+
+A *fatal roll* is one that leaves no way to serve everyone. The *ledger* is the record of every night's moves, best takings and star.
+
+**The four rules** (roll.stet, stall.stet, evening.stet, game.stet, review.stet)
+
+- **Rule 1.** A roll's word is its whole filling inside its wrapper, with a letter or more on each side.
+- **Rule 2.** Every roll comes from the night's stock, and no two share a wrapper or a filling. A roll is accepted exactly when the stall is open, its ingredients are still there, and its word is listed. One that's refused changes nothing.
+- **Rule 3** is checked each time that a night opens, and a night that failed would crash. The check is proved: it passes exactly when the orders are different listed words, and the stock can serve them all. That all 364 nights get made and pass it is only tested.
+- **Rule 4.** The review blames a roll exactly when everyone can no longer be served, and it blames the first fatal one. It finds that everyone ate exactly when they did. That it names the right customers as having lost out is only tested.
+
+**Playing a night** (game.stet, pan.stet, customer.stet, review.stet)
+
+- **The pan** can open a wrapper at any gap between its letters, and nowhere else. It rolls just what it holds. Picking one ingredient leaves the other alone, and a note fills it with that very roll.
+- **Meals.** A customer gets the first roll that spells their order, and the stork gets the other rolls.
+- **Hints.** A hint is given exactly when the stall is open, and that customer is waiting and has one left. No move gives one back.
+- **Takings.** Each customer who ate pays the price and a tip, less their hints, which never cost more than the tip. Feeding everyone with no hints earns all that the review calls possible.
+- **Closing.** The stall is closed exactly when the player closed it, or nobody else can be served.
+- **Going back** keeps just the rolls before the first fatal one. The night can then be won, and the stall is open if anyone is waiting. Starting over leaves no rolls.
+- **The solution** serves everyone their own order from the night's stock, and uses no ingredient twice. It keeps the player's rolls that fed someone before the mistake. Working out the review and the solution can't crash, short of running out of stack or memory.
+- **Paying for the solution** takes every remaining hint of those who are hungry, and none from anyone else. It costs what was quoted, just once, and leaves the takings so far alone.
+
+**Notes and the plan** (game.stet, plan.stet)
+
+- **Pencilling** is allowed exactly when the stall is open and that customer is waiting, and only then does their note show. Pencilling or rubbing out changes that one note, and nothing else. Starting over rubs them all out, and rolling, hints, closing and going back keep them.
+- **Warnings.** A note is used up exactly when its chapati or omelet has gone. Any other note clashes exactly when it shares a chapati or an omelet with another that isn't used up.
+- **Marks.** An ingredient's mark goes by how many notes have it, not counting used-up ones. That one note gives a pencil, and more give a warning sign, is only tested.
+- **Notes give nothing away.** Their warnings and marks depend only on the notes that show and the stock that's left.
+- **Cooking the plan** happens exactly when a note shows and none has a warning. It does just what rolling those notes by hand would, in queue order. Its counts add up to the notes, unless the stall closed. How they're split between "served" and "to the stork" is only tested.
+
+**Stars** (game.stet, ledger.stet, review.stet)
+
+- **A perfect night** is exactly one on which everyone ate, with no hint and no fatal roll. Every fatal roll is remembered, and no move forgives one.
+- **The full star** is given exactly for a perfect night, unless the ledger already has a hint or a fatal roll for it. It's never taken away. That another tab's hint or fatal roll stops it too is only tested.
+- **The empty star** shows on a night that has no full one, until a hint is taken or the stall closes after a fatal roll. Then it's gone for good. So a roll that leaves the stall open never takes it. That it stays through the pause between a closing roll and the review is only tested.
+- **The reason for no star** is given exactly when everyone ate, the night wasn't perfect, and it has no full star. It names a hint exactly when there was one, and likewise a fatal roll.
+
+**The ledger** (game.stet, ledger.stet)
+
+- **Coming back to a night.** Replaying its moves restores it just as it was. Even edited moves can't give a game that breaks the four rules.
+- **Recording a night** keeps its moves, and any hints or fatal roll that it already had, and leaves the other nights alone. Its best changes only when everyone ate, to the higher of the old best and tonight's.
+- **Combining two tabs' ledgers** keeps the later one's rolls and notes for the nights that it has, and leaves the other nights alone. It keeps the higher best, and each customer's larger number of hints. A full star, a fatal roll or a lost empty star counts exactly when either tab has it.
+- **No change to the ledger** lowers a best, drops a hint or forgets a fatal roll.
 
 ## What's only tested
 
 - Reading the word list. Every night has a clue and a different person for each order, and its intended number of traps or more.
 - That the nights never change. Each week has a checksum of its stock, orders and stray words, and night 40 is also read from the page.
 - That a fatal roll always took from someone, that the review leaves nobody out whom it took from, and that there was another way to roll a wanted word. These are tried on every night's opening traps, and on drawn games from the whole year.
-- That a game survives being written as JSON and read back, and that a save from the first version still loads. A save is checked as it's read, and a bad value in one night leaves the other nights alone. The proofs that bests, hints and stars are kept don't cover reading a save.
+- That a game survives being written as JSON and read back, and that a save from the first version still loads. A save is checked as it's read, and a bad value in one night leaves the other nights alone.
 - That a night in a save from before stars is judged by its rolls and hints, and keeps that star or fatal roll once it's played again.
 - That the star beside the takings is tonight's in the calendar, and that both have the right name. That one is solid and the other hollow was checked in pictures.
 - That notes leave the review and the solution as they were, on drawn plans from the whole year, and that the page shows no fatal roll before the review.
