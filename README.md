@@ -30,6 +30,7 @@ From the brief:
 
 Decided here, where the brief is silent:
 
+- On any screen from 320 pixels wide, all that's in the pan shows whole, and a tap on a + opens that gap.
 - Every clue shows from the start, and customers can be served in any order. There's no clock. Some nights have spare ingredients.
 - A listed word that nobody's waiting for uses up its ingredients, and goes to the stork. A roll that's off the list comes undone and costs nothing. The list leaves out some rare and offensive words.
 - The stall closes when nobody else can be served, or when the player closes early. From the review, the player can go back to just before the fatal roll, see a solution, or start over.
@@ -133,7 +134,8 @@ A *fatal roll* is one that leaves no way to serve everyone. The *ledger* is the 
 - That notes leave the review and the solution as they were, on drawn plans from the whole year, and that the page shows no fatal roll before the review.
 - That saving resumes once there's room, and merges with the newest save. Two tabs make drawn moves while storage fills and empties, and after each one, both pages and the save are compared with a model (two_tabs.tests).
 - That the page calls the right rule and keeps its answer, as when it charges for showing the solution. After every event in a page test, the game has to be in the ledger, and that has to be saved unless the latest try failed. A solution that shows has to be paid for, a review in which everyone ate can't leave an empty star, a reload has to open the same night, and whatever is in the pan has to be in stock (play.stet).
-- All that the page shows and does, including the review's wording and its roll number, the prices, hints, links, keys, the focus, reloads, two tabs, a damaged save and a phone's width. A fresh night 7 fits 390×844 and 820×700, and notes cover no clue or hint at five sizes. That's with the test machine's fonts, and a night with longer clues can be taller.
+- That nothing in the pan is covered, and a tap on a + opens its gap. That's tried on 32 drawn nights and screens, and with the year's widest ingredients in the smallest pans (views/stove.tests).
+- All that the page shows and does, including the review's wording and its roll number, the prices, hints, links, keys, the focus, reloads, two tabs, a damaged save and a phone's width. A fresh night 7 fits 390×844 and 820×700, with the pan empty or half filled, and notes cover no clue or hint at five sizes. That's with the test machine's fonts, and a night with longer clues can be taller.
 
 No test can say that a clue is fair or that the tunes sound right, and nobody has listened to them.
 

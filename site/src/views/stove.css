@@ -5,7 +5,7 @@
 }
 
 .pan {
-  container-type: inline-size;
+  container-type: size;
   position: relative;
   display: grid;
   grid-template: 100% / 100%;
@@ -33,6 +33,7 @@
   animation: land 0.25s ease-out;
 }
 
+.letter { line-height: 1.2; }
 .wrapper.long, .long .filling { font-size: 6.6cqw; }
 .wrapper.undone > * { animation: shake 0.4s; }
 
@@ -41,7 +42,7 @@
   flex: none;
   place-content: center;
   width: auto;
-  min-width: 9cqw;
+  min-width: max(9cqw, 1.8rem); /* A + grows when it's chosen. */
   height: 4.5rem;
   padding: 0;
   background: none;
@@ -76,7 +77,15 @@
   animation: land 0.2s ease-out;
 }
 
-.filling.waiting { position: absolute; top: -0.25rem; rotate: -4deg; font-size: 7cqw; }
+/* It waits above the row of letters, so in a shallow pan it's smaller, and rides up on the rim. */
+.filling.waiting {
+  --height: 1.9em;
+  --half-row: 6.2cqw;
+  position: absolute;
+  top: min(-0.25rem, 50% - var(--half-row) - var(--height));
+  rotate: -4deg;
+  font-size: min(7cqw, 22cqh);
+}
 
 .finished {
   font-size: 9cqw;
