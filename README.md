@@ -65,6 +65,7 @@ Decided here, where the brief is silent:
 
 ## Limits
 
+- Nothing checks that a clue is fair. If one also fits another listed word, that word goes to the stork, and may be a fatal roll.
 - The pan spells whatever the player builds, rude or not.
 - A browser has no lock on its storage, so if two tabs save within a few milliseconds, one's move may be lost.
 - Saves from before there were stars don't record past mistakes, so each of their nights is judged by the rolls and hints that it holds. A fatal roll that had been taken back is forgiven, and a win that had been started over has its star to play for.

@@ -178,7 +178,7 @@ PARAPET A low wall on a roof
 PARODY A mocking imitation
 PATENT An inventor’s protection
 PATIENT A doctor’s customer
-PENDANT A jewel on a chain
+PENDANT A hanging jewel, ending in an insect
 PILLAGE Loot a town
 PILLAR A column that holds the roof
 PIONEER The first to go somewhere new
@@ -235,7 +235,7 @@ SHEET It covers a mattress
 SHINE What polished shoes do
 SHORTAGE Too little to go round
 SINKING Going down, like a holed boat
-SKINNY Very thin
+SKINNY Thin and bony
 SLOWLY At a snail’s pace
 SNORING A sleeper’s racket
 SORBET A frozen fruit dessert
