@@ -3,7 +3,7 @@ import ../play
 
 pub view DamageNotice() {
   <div class="damage alert warning light">
-    <p role="alert">"Some saved nights couldn’t be read, and have started afresh."</p>
+    <p role="alert">"Some saved progress couldn’t be read."</p>
     <button on.click={play.dismiss_damage()}>"Dismiss"</button>
   </div>
 }

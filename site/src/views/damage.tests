@@ -3,7 +3,7 @@ import ../player { cook, meals, open_quiet_tab, open_saved_tab, standings }
 
 with test_tabs
 
-const message = "Some saved nights couldn’t be read, and have started afresh."
+const message = "Some saved progress couldn’t be read."
 
 test "a night that can't be read is announced, until a move has been saved" {
   won = `{"night":2,"moves":{},"best":12000}`
