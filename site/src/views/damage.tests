@@ -1,5 +1,7 @@
-import test_tabs { css }
-import ../player { cook, meals, open_quiet_tab, open_saved_tab, standings }
+import test_tabs { BrowserTab, css, wait }
+import ../player {
+  cook, meals, open_quiet_tab, open_saved_tab, serve_monday, standings, week_of_stars,
+}
 
 with test_tabs
 
@@ -42,4 +44,70 @@ test "the message fits a phone, and covers nothing that the cook needs" {
   tab.click("Close early")
   tab.click("Show a way to serve everyone −2,000")
   expect tab.is_visible(message) and not tab.overflows_horizontally(css("html"))
+}
+
+fn win_two_nights() -> BrowserTab {
+  tab = open_quiet_tab("/?night=1")
+  serve_monday(tab)
+  tab.click("Open on Tuesday")
+  cook(tab, "H(EAT)ER P(ITCH)ER L(AT)ENT MAN(ATE)E")
+  wait(2s)
+  tab
+}
+
+// Changes the first `right` in the save, without the page's hearing of it, and returns the text.
+fn miswrite(tab: BrowserTab, right: Str, wrong: Str) -> Text {
+  save = tab.stored(:local, "ledger") else panic("there's a save")
+  (front, some(back)) = save.cut_text(right) else panic("the save has that text")
+  damaged = "{front}{wrong}{back}"
+  tab.store(:local, "ledger", damaged, is_heard: false)
+  damaged
+}
+
+fn is_in_browser(tab: BrowserTab, text: Str) -> Bool {
+  tab.stored_keys(:local).any(key => tab.stored(:local, key) == text)
+}
+
+fn hints(tab: BrowserTab) -> Text { tab.texts(css(".hint")).join("") }
+
+test "a save with no list of nights is announced, and its text is kept" {
+  tab = win_two_nights()
+  damaged = miswrite(tab, "entries", "entriez")
+  tab.visit("/?night=5")
+  expect tab.is_visible(message) and standings(tab)[..2] == ["Fresh stock", "Fresh stock"]
+  tab.click("Hint, Amina, for 500 shillings")
+  hint = hints(tab)
+  tab.reload()
+  expect not tab.is_visible(message) and is_in_browser(tab, damaged)
+  expect hint != "" and hints(tab) == hint
+}
+
+test "a night with a misspelled field is announced, and keeps the rest" {
+  (right, wrong, eaten, monday) =
+    each(("best", "besu", 3, "Started"), ("rolls", "rollz", 0, "Everyone ate · USh 9,000"))
+
+  tab = win_two_nights()
+  _ = miswrite(tab, right, wrong)
+  tab.visit("/?night=1")
+  expect tab.is_visible(message) and meals(tab).size == eaten
+  expect standings(tab)[..2] == [monday, "Everyone ate · USh 12,000"]
+  expect week_of_stars(tab) == "★★☆☆☆☆☆"
+}
+
+test "two wins open with no message, even if the last night played is misspelled" {
+  tab = win_two_nights()
+  _ = miswrite(tab, "last_night", each("last_night", "last_nighx"))
+  tab.visit("/")
+  expect not tab.is_visible(message) and week_of_stars(tab) == "★★☆☆☆☆☆"
+}
+
+test "a win that was saved before stars, or before empty stars, opens with no message" {
+  rolls = `"rolls":[{"wrapper":"PAT","filling":"TEN","opening":2},{"wrapper":"LESS","filling":"ION","opening":1},{"wrapper":"POT","filling":"IN","opening":2}]`
+  rest = each(
+    `"hinted":[],"has_closed_early":false},"best":9000`,
+    `"hinted":[],"has_closed_early":false,"notes":[],"has_had_fatal_roll":false},"best":9000,"has_star":true`,
+  )
+
+  tab = open_saved_tab(`{"last_night":1,"entries":[{"night":1,"moves":{` + "{rolls},{rest}" + `}]}`)
+  expect not tab.is_visible(message) and week_of_stars(tab) == "★☆☆☆☆☆☆"
 }
