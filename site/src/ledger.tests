@@ -50,6 +50,7 @@ test "any game comes back from its saved text as it was" (night: Night, steps: [
     ledger.visit(night)
     loaded = json.decode<Ledger>(json.encode(ledger))
     expect loaded == ledger and read_ledger(json.encode(ledger)) == ledger
+    expect not has_unreadable_nights(json.encode(ledger))
     expect Game.resume(loaded.last_night, loaded.moves(night)) == game
   }
 }
@@ -67,4 +68,26 @@ test "a save with one character changed is refused, or can be played on and save
   var ledger = read_ledger(text) else return
   ledger.record(Game.resume(2, ledger.moves(2)))
   expect read_ledger(json.encode(ledger)) == ledger
+}
+
+// Writing back what was read gives the same nights, so reading dropped nothing and made nothing up.
+fn loses_nothing(text: Str) -> Bool {
+  before = json.parse_object(text) else return false
+  after = json.parse_object(json.encode(read_ledger(text) else return false)) else return false
+  before.at("entries").equals(after.at("entries"))
+}
+
+test "whichever character of a save is changed, it's damaged exactly when a night loses by it" {
+  var game = Game(1), ledger = Ledger()
+  _ = game.pencil(0, rolled("PA(TEN)T"))
+  game.ask_for_hint("POINT")
+  for text in "PA(TEN)T L(ION)ESS PO(IN)T".words() { _ = game.make(rolled(text)) }
+  ledger.record(game)
+  ledger.record(Game(2))
+  save = json.encode(ledger)
+  character = each("z", "Z", "1", " ", ",", `"`, "")
+  for at in 0..save.size {
+    text = "{save[..at]}{character}{save[at + 1..]}"
+    expect has_unreadable_nights(text) == not loses_nothing(text)
+  }
 }
