@@ -61,12 +61,14 @@ Decided here, where the brief is silent:
 - Every move is saved at once, pencilling and rubbing out included. If storage is full, the player is warned and can play on, hints and solution included, but a reload loses what wasn't saved.
 - Once there's room, a tab's next move saves all that it has played, on every night, and the warning goes. What other tabs saved meanwhile is kept.
 - If two tabs played the same night, the save has the rolls and notes of the one that saved last, the higher best, and each customer's larger number of hints. A star or a fatal roll from either counts, and an empty star that has gone in either stays gone. Just looking at a night isn't playing it.
-- If the page opens on a save in which any night, or the whole, can't be read, those nights start afresh, and a message says so until it's dismissed. It doesn't return once a move has been saved. The old text stays in the browser, under `ledger.replaced` or `ledger.unread`. Damage that loses no night, such as a bad number for the last night played, brings no message.
+- A save is damaged if it has no list of nights, or if a night can't be read or has a field whose name no version of the game has written. A night that can't be read starts afresh, and one with an unknown field keeps the rest. A fault outside the nights, such as a bad number for the last night played, isn't damage.
+- If the page opens on a damaged save, "Some saved progress couldn’t be read." shows until it's dismissed. It doesn't return once a move has been saved. The old text stays in the browser, under `ledger.replaced` or `ledger.unread`.
 
 ## Limits
 
 - Nothing checks that a clue is fair. If one also fits another listed word, that word goes to the stork, and may be a fatal roll.
 - The pan spells whatever the player builds, rude or not.
+- Damage that leaves a well-formed save, such as 9001 for 9000, isn't noticed.
 - A browser has no lock on its storage, so if two tabs save within a few milliseconds, one's move may be lost.
 - Saves from before there were stars don't record past mistakes, so each of their nights is judged by the rolls and hints that it holds. A fatal roll that had been taken back is forgiven, and a win that had been started over has its star to play for.
 - Saves from before there were empty stars don't record reviews. A fatal roll in one counts as reviewed if the stall is closed, or no such roll is still among the night's rolls. So a night that was saved between a second fatal roll and its review shows an empty star until then. A tab that's still running that version drops the record when it saves, and each night is then judged in this way.
@@ -129,7 +131,7 @@ A *fatal roll* is one that leaves no way to serve everyone. The *ledger* is the 
 - Reading the word list. Every night has a clue and a different person for each order, and its intended number of traps or more.
 - That the nights never change. Each week has a checksum of its stock, orders and stray words, and night 40 is also read from the page.
 - That a fatal roll always took from someone, that the review leaves nobody out whom it took from, and that there was another way to roll a wanted word. These are tried on every night's opening traps, and on drawn games from the whole year.
-- That a game survives being written as JSON and read back, and that a save from the first version still loads. A save is checked as it's read, and a bad value in one night leaves the other nights alone.
+- That a game survives being written as JSON and read back, and that a save from the first version still loads. A save is checked as it's read, and a bad value in one night leaves the other nights alone. Each character of one save is changed in turn, and it counts as damaged exactly when reading loses part of a night. No drawn game's own save does, nor a win from each earlier version.
 - That a night in a save from before stars is judged by its rolls and hints, and keeps that star or fatal roll once it's played again.
 - That the star beside the takings is tonight's in the calendar, and that both have the right name. That one is solid and the other hollow was checked in pictures.
 - That notes leave the review and the solution as they were, on drawn plans from the whole year, and that the page shows no fatal roll before the review.

@@ -58,12 +58,26 @@ pub fn read_ledger(text: Str) -> Ledger? {
   }
 }
 
-// Damage elsewhere in a save, as to the last night played, starts no night afresh.
-pub fn has_unreadable_nights(text: Str) -> Bool {
-  if json.try_decode<Ledger>(text) is not none { return false }
+// A fault outside the list of nights, as in the last night played, loses no progress.
+pub fn is_damaged(text: Str) -> Bool {
   saved = json.parse_object(text) else return true
   entries = saved.at("entries").as_list() else return true
-  entries.any(entry => json.try_decode<Entry>(entry.json()) is none)
+  entries.any(entry => json.try_decode<Entry>(entry.json()) is none or has_unknown_field(entry))
+}
+
+// Every name that any version has written in a night. `json.decode_strict` would need no list, but
+// makes the page a seventh larger.
+const field_names: List<Text> = [
+  "night", "moves", "best", "has_star", "has_reviewed_fatal_roll", "rolls", "hinted",
+  "has_closed_early", "notes", "has_had_fatal_roll", "wrapper", "filling", "opening",
+]
+
+fn has_unknown_field(node: json.Node) -> Bool {
+  match node.value() {
+    :object(fields) => fields.any(it => not field_names.has(it.name) or has_unknown_field(it.value))
+    :list(items) => items.any(item => has_unknown_field(item))
+    else => false
+  }
 }
 
 pub fn Ledger.moves(self, night: Night) -> Moves {

@@ -2,7 +2,7 @@
 import router
 import storage
 import ./game { Game, Moves, Serving, Tally }
-import ./ledger { Ledger, Star, has_unreadable_nights, read_ledger }
+import ./ledger { Ledger, Star, is_damaged, read_ledger }
 import ./nights { Night }
 import ./pan { Pan }
 import ./roll { Roll, Word }
@@ -13,7 +13,7 @@ pub type Outcome = made(Serving) | undone(Roll) | cooked(Tally)
 const save_key = "ledger"
 
 live saved = storage.slot(save_key, Ledger(), from_text: read_ledger)
-pub var shows_damage = stored_text() is some(text) and has_unreadable_nights(text)
+pub var shows_damage = stored_text() is some(text) and is_damaged(text)
 
 // What storage has. A slot stops following that once a save has failed, so the page does it itself.
 var stored = @saved.value
