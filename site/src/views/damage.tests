@@ -6,6 +6,7 @@ import ../player {
 with test_tabs
 
 const message = "Some saved progress couldn’t be read."
+const warning = "Your changes couldn't be saved on this device."
 
 test "a night that can't be read is announced, until a move has been saved" {
   won = `{"night":2,"moves":{},"best":12000}`
@@ -110,4 +111,36 @@ test "a win that was saved before stars, or before empty stars, opens with no me
 
   tab = open_saved_tab(`{"last_night":1,"entries":[{"night":1,"moves":{` + "{rolls},{rest}" + `}]}`)
   expect not tab.is_visible(message) and week_of_stars(tab) == "★☆☆☆☆☆☆"
+}
+
+const filler = "other data"
+const quota = 5 * 1024 * 1024
+
+// Stet has a short key of its own, which a test can't see. This leaves space for it.
+const least_room = 300
+
+// Fills the site's storage but for `room` characters. A shorter save can then still replace a
+// longer one, as it can't after `set_storage_full`.
+fn leave_room(tab: BrowserTab, room: Int) {
+  tab.store(:local, filler, "")
+  used = tab.stored_keys(:local).sum(key => key.size + (tab.stored(:local, key) else "").size)
+  tab.store(:local, filler, "x".repeat(quota - used - room))
+}
+
+test "with no room to keep a damaged night's text, a move waits to be saved" {
+  set_time_limit(120s)
+  tab = win_two_nights()
+  damaged = miswrite(tab, `"PAT"`, `"pAT"`)
+  tab.visit("/?night=5")
+  expect tab.is_visible(message)
+  leave_room(tab, least_room)
+  tab.click("Hint, Amina, for 500 shillings")
+  hint = hints(tab)
+  expect hint != "" and tab.is_visible(warning) and is_in_browser(tab, damaged)
+  tab.store(:local, filler, none)
+  cook(tab, "RE(WAR)D")
+  expect not tab.is_visible(warning)
+  tab.reload()
+  expect hints(tab) == hint and meals(tab) == ["REWARD"] and week_of_stars(tab) == "☆★☆☆-☆☆"
+  expect is_in_browser(tab, damaged)
 }
