@@ -1,3 +1,4 @@
+import random
 import test_tabs { BrowserTab, css, wait }
 import ../player {
   cook, meals, open_quiet_tab, open_saved_tab, serve_monday, standings, week_of_stars,
@@ -56,17 +57,17 @@ fn win_two_nights() -> BrowserTab {
   tab
 }
 
-// Changes the first `right` in the save, without the page's hearing of it, and returns the text.
-fn miswrite(tab: BrowserTab, right: Str, wrong: Str) -> Text {
+// Changes the first `right` in the save, and returns the text.
+fn miswrite(tab: BrowserTab, right: Str, wrong: Str, is_heard: Bool = false) -> Text {
   save = tab.stored(:local, "ledger") else panic("there's a save")
   (front, some(back)) = save.cut_text(right) else panic("the save has that text")
   damaged = "{front}{wrong}{back}"
-  tab.store(:local, "ledger", damaged, is_heard: false)
+  tab.store(:local, "ledger", damaged, is_heard: is_heard)
   damaged
 }
 
 fn is_in_browser(tab: BrowserTab, text: Str) -> Bool {
-  tab.stored_keys(:local).any(key => tab.stored(:local, key) == text)
+  tab.stored_keys(:local).any(key => key.starts_with("ledger") and tab.stored(:local, key) == text)
 }
 
 fn hints(tab: BrowserTab) -> Text { tab.texts(css(".hint")).join("") }
@@ -113,18 +114,23 @@ test "a win that was saved before stars, or before empty stars, opens with no me
   expect not tab.is_visible(message) and week_of_stars(tab) == "★☆☆☆☆☆☆"
 }
 
-const filler = "other data"
 const quota = 5 * 1024 * 1024
+const bulk_size = quota - 20_000
 
 // Stet has a short key of its own, which a test can't see. This leaves space for it.
 const least_room = 300
+const ample_room = 10_000
 
 // Fills the site's storage but for `room` characters. A shorter save can then still replace a
-// longer one, as it can't after `set_storage_full`.
+// longer one, as it can't after `set_storage_full`. The bulk is slow to store, so it's stored once.
 fn leave_room(tab: BrowserTab, room: Int) {
-  tab.store(:local, filler, "")
-  used = tab.stored_keys(:local).sum(key => key.size + (tab.stored(:local, key) else "").size)
-  tab.store(:local, filler, "x".repeat(quota - used - room))
+  if not tab.stored_keys(:local).has("bulk") { tab.store(:local, "bulk", "x".repeat(bulk_size)) }
+  tab.store(:local, "padding", "")
+  used = tab.stored_keys(:local).sum(key => {
+    key.size + if key == "bulk" { bulk_size } else { (tab.stored(:local, key) else "").size }
+  })
+
+  tab.store(:local, "padding", "x".repeat(quota - used - room))
 }
 
 test "with no room to keep a damaged night's text, a move waits to be saved" {
@@ -137,10 +143,70 @@ test "with no room to keep a damaged night's text, a move waits to be saved" {
   tab.click("Hint, Amina, for 500 shillings")
   hint = hints(tab)
   expect hint != "" and tab.is_visible(warning) and is_in_browser(tab, damaged)
-  tab.store(:local, filler, none)
+  leave_room(tab, ample_room)
   cook(tab, "RE(WAR)D")
   expect not tab.is_visible(warning)
   tab.reload()
   expect hints(tab) == hint and meals(tab) == ["REWARD"] and week_of_stars(tab) == "☆★☆☆-☆☆"
   expect is_in_browser(tab, damaged)
+}
+
+// These lose a night, a field, the list of nights, and the whole save.
+const mistakes: List<(Text, Text)> = [
+  (`"night":`, `"night":-`),
+  (`"has_closed_early"`, `"has_closed_earlz"`),
+  (`"entries"`, `"entriez"`),
+  (`{`, ""),
+]
+
+fn close_or_open(tab: BrowserTab) {
+  tab.click(if tab.is_disabled("Close early") { "Open up again" } else { "Close early" })
+}
+
+// Real storage needs Chromium, which is slow, so a few sessions are drawn from seeds.
+test "whatever the damage and the room, no move in either tab destroys a damaged text" {
+  set_time_limit(120s)
+  var rng = random.new(each(1..=8)), damaged = List<Text>()
+  tabs = [open_quiet_tab("/?night=1"), open_quiet_tab("/?night=2")]
+  for tab in tabs { close_or_open(tab) }
+  for _ in 0..5 {
+    tab = tabs[rng.below(2)]
+    if not damaged.any(text => tab.stored(:local, "ledger") == text) {
+      (right, wrong) = mistakes[rng.below(mistakes.size)]
+      leave_room(tab, ample_room)
+      damaged.push(miswrite(tab, right, wrong))
+    }
+
+    if rng.below(2) == 0 {
+      tab.reload()
+      expect tab.is_visible(message)
+    }
+
+    room = [least_room, least_room + rng.below(600), ample_room][rng.below(3)]
+    leave_room(tab, room)
+    before = tab.stored(:local, "ledger")
+    close_or_open(tab)
+    expect damaged.all(text => is_in_browser(tab, text))
+    if tab.stored(:local, "ledger") == before { expect tab.is_visible(warning) }
+    if room == ample_room { expect not tab.is_visible(warning) }
+  }
+}
+
+test "a roll that damage took from an open page is saved when it's made again" {
+  tab = open_quiet_tab("/")
+  cook(tab, "PA(TEN)T")
+  damaged = miswrite(tab, "rolls", "rollz", is_heard: true)
+  expect meals(tab) == []
+  cook(tab, "PA(TEN)T")
+  tab.reload()
+  expect meals(tab) == ["PATENT"] and is_in_browser(tab, damaged)
+}
+
+test "an open page keeps what it had when the whole save is ruined" {
+  tab = open_quiet_tab("/")
+  cook(tab, "PA(TEN)T")
+  tab.store(:local, "ledger", "not JSON")
+  cook(tab, "PO(IN)T")
+  tab.reload()
+  expect meals(tab) == ["PATENT", "POINT"] and is_in_browser(tab, "not JSON")
 }
