@@ -62,7 +62,8 @@ Decided here, where the brief is silent:
 - Once there's room, a tab's next move saves all that it has played, on every night, and the warning goes. What other tabs saved meanwhile is kept.
 - If two tabs played the same night, the save has the rolls and notes of the one that saved last, the higher best, and each customer's larger number of hints. A star or a fatal roll from either counts, and an empty star that has gone in either stays gone. Just looking at a night isn't playing it.
 - A save is damaged if it has no list of nights, or if a night can't be read or has a field whose name no version of the game has written. A night that can't be read starts afresh, and one with an unknown field keeps the rest. A fault outside the nights, such as a bad number for the last night played, isn't damage.
-- If the page opens on a damaged save, "Some saved progress couldn’t be read." shows until it's dismissed. It doesn't return once a move has been saved. The old text stays in the browser, under `ledger.replaced` or `ledger.unread`.
+- If the page opens on a damaged save, "Some saved progress couldn’t be read." shows until it's dismissed. It doesn't return once a move has been saved.
+- Saving never destroys a damaged save's text. It's first copied to `ledger.unread`, and later ones to `ledger.unread.2` and so on. If there's no room for the copy, storage counts as full.
 
 ## Limits
 
@@ -136,6 +137,7 @@ A *fatal roll* is one that leaves no way to serve everyone. The *ledger* is the 
 - That the star beside the takings is tonight's in the calendar, and that both have the right name. That one is solid and the other hollow was checked in pictures.
 - That notes leave the review and the solution as they were, on drawn plans from the whole year, and that the page shows no fatal roll before the review.
 - That saving resumes once there's room, and merges with the newest save. Two tabs make drawn moves while storage fills and empties, and after each one, both pages and the save are compared with a model (two_tabs.tests).
+- That a damaged save's text is kept. Two tabs make moves in eight drawn sessions, while the save is damaged and Chromium's real storage fills and empties (views/damage.tests).
 - That the page calls the right rule and keeps its answer, as when it charges for showing the solution. After every event in a page test, the game has to be in the ledger, and that has to be saved unless the latest try failed. A solution that shows has to be paid for, a review in which everyone ate can't leave an empty star, a reload has to open the same night, and whatever is in the pan has to be in stock (play.stet).
 - That nothing in the pan is covered, and a tap on a + opens its gap. That's tried on 32 drawn nights and screens, and with the year's widest ingredients in the smallest pans (views/stove.tests).
 - All that the page shows and does, including the review's wording and its roll number, the prices, hints, links, keys, the focus, reloads, two tabs, a damaged save and a phone's width. A fresh night 7 fits 390×844 and 820×700, with the pan empty or half filled, and notes cover no clue or hint at five sizes. That's with the test machine's fonts, and a night with longer clues can be taller.

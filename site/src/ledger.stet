@@ -58,11 +58,14 @@ pub fn read_ledger(text: Str) -> Ledger? {
   }
 }
 
-// A fault outside the list of nights, as in the last night played, loses no progress.
-pub fn is_damaged(text: Str) -> Bool {
-  saved = json.parse_object(text) else return true
-  entries = saved.at("entries").as_list() else return true
-  entries.any(entry => json.try_decode<Entry>(entry.json()) is none or has_unknown_field(entry))
+// Returns none if the save is damaged. A fault outside the list of nights, as in the last night
+// played, loses no progress, and doesn't count.
+pub fn read_undamaged(text: Str) -> Ledger? {
+  saved = try json.parse_object(text)
+  entries = try saved.at("entries").as_list()
+  if entries.any(entry => has_unknown_field(entry)) { return none }
+  ledger = try read_ledger(text)
+  if ledger.entries.size == entries.list().size { ledger } else { none }
 }
 
 // Every name that any version has written in a night. `json.decode_strict` would need no list, but

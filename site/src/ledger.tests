@@ -50,7 +50,7 @@ test "any game comes back from its saved text as it was" (night: Night, steps: [
     ledger.visit(night)
     loaded = json.decode<Ledger>(json.encode(ledger))
     expect loaded == ledger and read_ledger(json.encode(ledger)) == ledger
-    expect not is_damaged(json.encode(ledger))
+    expect read_undamaged(json.encode(ledger)) == ledger
     expect Game.resume(loaded.last_night, loaded.moves(night)) == game
   }
 }
@@ -88,6 +88,6 @@ test "whichever character of a save is changed, it's damaged exactly when a nigh
   character = each("z", "Z", "1", " ", ",", `"`, "")
   for at in 0..save.size {
     text = "{save[..at]}{character}{save[at + 1..]}"
-    expect is_damaged(text) == not loses_nothing(text)
+    expect (read_undamaged(text) is not none) == loses_nothing(text)
   }
 }

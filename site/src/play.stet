@@ -2,7 +2,7 @@
 import router
 import storage
 import ./game { Game, Moves, Serving, Tally }
-import ./ledger { Ledger, Star, is_damaged, read_ledger }
+import ./ledger { Ledger, Star, read_ledger, read_undamaged }
 import ./nights { Night }
 import ./pan { Pan }
 import ./roll { Roll, Word }
@@ -12,11 +12,13 @@ pub type Outcome = made(Serving) | undone(Roll) | cooked(Tally)
 
 const save_key = "ledger"
 
-live saved = storage.slot(save_key, Ledger(), from_text: read_ledger)
-pub var shows_damage = stored_text() is some(text) and is_damaged(text)
+// A slot keeps a copy of text that it can't read, or else refuses to save over it. So the slot reads
+// only an undamaged save, and the page reads what it can of any other.
+live saved = storage.slot(save_key, Ledger(), from_text: read_undamaged)
+pub var shows_damage = @saved.is_unreadable
 
 // What storage has. A slot stops following that once a save has failed, so the page does it itself.
-var stored = @saved.value
+var stored = stored_ledger()
 live other_tabs = storage.watch(save_key, on.outside_change: follow_other_tab())
 
 // The nights that this tab has played since a save last worked.
@@ -220,20 +222,25 @@ fn save() {
   write_storage()
 }
 
-fn stored_text() -> Text? { Storage.get(:local, save_key) }
+fn stored_ledger() -> Ledger {
+  if not @saved.has_failed and not @saved.is_unreadable { return @saved.value }
+  if read_ledger(Storage.get(:local, save_key) else "") is some(readable) { return readable }
+
+  // Unless its own save has failed, the slot still has the last one that it could read.
+  if @saved.has_failed { Ledger() } else { @saved.value }
+}
 
 fn read_storage() {
   @saved.read_again()
-  @stored = if @saved.has_failed {
-    read_ledger(stored_text() else "") else Ledger()
-  } else {
-    @saved.value
-  }
+  @stored = stored_ledger()
 }
 
 fn write_storage() {
   var latest = copy @ledger
   latest.visit(@game.night)
+
+  // A slot skips a value that it already has, even if damaged text has since taken its place.
+  if @saved.is_unreadable and @saved.value == latest { @saved.set(@stored) }
   @saved.set(latest)
   if not @saved.has_failed { @unsaved = Ledger() }
   read_storage()

@@ -165,7 +165,7 @@ test "one bad word in a save doesn't erase another night's best" {
   tab.reload()
   tab.click("Monday, week 1")
   expect tab.texts(css(".standing"))[1] == "Everyone ate · USh 12,000"
-  expect (tab.stored(:local, "ledger.replaced") else "").contains(damaged)
+  expect (tab.stored(:local, "ledger.unread") else "").contains(damaged)
 }
 
 test "whichever value in a save is damaged, the other nights keep their rolls and their best" {
