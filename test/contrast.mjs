@@ -57,6 +57,28 @@ async function expectStar(tab, scheme, isFull) {
   expect(isSolid == isFull, `${star} is ${isSolid ? "solid" : "hollow"}`);
 }
 
+// Any icon has to stand out, unless its button is disabled. A screen has at least one.
+async function expectIcons(tab, scheme, screen) {
+  const icons = `${screen} svg[viewBox="0 0 24 24"]:not(:disabled *, [aria-disabled=true] *)`;
+  await tab.waitFor(icons);
+  const names = await tab.run(selector => {
+    const labelled = [...document.querySelectorAll(selector)].map(it => it.parentElement);
+    return labelled.map(it => it.ariaLabel ?? (it.textContent || it.className));
+  }, icons);
+  for (const [index, name] of names.entries()) {
+    const { contrast } = await measure(tab, icons, index);
+    const icon = `${scheme}: in ${screen}, "${name}"`;
+    expect(contrast >= leastContrast, `${icon} has a contrast of ${contrast.toFixed(1)}`);
+  }
+}
+
+async function expectEveryIcon(tab, scheme) {
+  await expectIcons(tab, scheme, "main");
+  await tab.click(".controls button");
+  await expectIcons(tab, scheme, "dialog");
+  await tab.click("dialog footer button");
+}
+
 async function fillPan(tab, text) {
   const [front, filling, back] = text.split(/[()]/);
   await tab.click(`[aria-label="${front}${back} chapati"]`);
@@ -77,6 +99,13 @@ for (const scheme of ["light", "dark"]) {
     assert(await tab.run(() => matchMedia("(forced-colors: active)").matches));
     await expectStar(tab, scheme, false);
 
+    // These notes put a pencil and a warning sign in the trays.
+    for (const roll of ["H(EAT)ER", "P(EAT)ER"]) {
+      await fillPan(tab, roll);
+      await tab.click(".customer:not(:has(.note)) .pencil");
+    }
+
+    await expectEveryIcon(tab, scheme);
     for (const roll of ["H(EAT)ER", "P(ITCH)ER", "L(AT)ENT", "MAN(ATE)E"]) {
       await fillPan(tab, roll);
       await tab.click(".roll");
@@ -84,5 +113,6 @@ for (const scheme of ["light", "dark"]) {
 
     await tab.waitFor(".closing");
     await expectStar(tab, scheme, true);
+    await expectEveryIcon(tab, scheme);
   });
 }
