@@ -5,7 +5,7 @@ A word game at a Kampala chapati stall. Every order is one word rolled inside an
 It's a web page written in Stet. Stet's pages are experimental, and this one has only been tried in Chromium.
 
     stet run --watch    # serves the page and prints its address; needs Node 22.15 or later
-    stet test           # needs Chromium
+    stet test           # needs Chromium; --scripts also runs test/contrast.mjs
     stet prove
     stet release        # writes the site to site/dist
 
@@ -52,7 +52,7 @@ Decided here, where the brief is silent:
 - An evening is perfect when everyone eats, and that night has never had a hint or a fatal roll. Going back, starting over and reloading forgive neither, and showing the solution counts as hints. Closing early, rolls that come undone and harmless rolls for the stork don't spoil it.
 - Its review adds "A perfect night!", and the calendar gives the night a star for good. A later evening on a starred night is judged by the same rule, so it may not be called perfect. Takings are unchanged.
 - Nothing reveals a fatal roll before the review.
-- A night whose star is still to play for has an empty star in the calendar, and one that a hint or a fatal roll has spoiled has none. Tonight's star, full or empty, also shows beside the takings, and the two are always the same.
+- A night whose star is still to play for has an empty star in the calendar, and one that a hint or a fatal roll has spoiled has none. Tonight's star, full or empty, also shows beside the takings, and the two are always the same. Both stand out in light and dark high-contrast themes.
 - A hint takes the empty star at once. **A fatal roll takes it only at the night's next review,** since a star that went any sooner would give the roll away. Once it has gone, it doesn't come back.
 - When everyone ate and the night has no star, the review says why: a hint, an earlier roll that ran the stock short, or both. A night that has its star gets no such line.
 
@@ -135,6 +135,7 @@ A *fatal roll* is one that leaves no way to serve everyone. The *ledger* is the 
 - That a game survives being written as JSON and read back, and that a save from the first version still loads. A save is checked as it's read, and a bad value in one night leaves the other nights alone. Each character of one save is changed in turn, and it counts as damaged exactly when reading loses part of a night. No drawn game's own save does, nor a win from each earlier version.
 - That a night in a save from before stars is judged by its rolls and hints, and keeps that star or fatal roll once it's played again.
 - That the star beside the takings is tonight's in the calendar, and that both have the right name. That one is solid and the other hollow was checked in pictures.
+- That in light and dark high-contrast themes, each icon on the stall, the calendar and the review has a contrast of 3 to 1 or more, unless its button is disabled, and that only the full star is solid. Those themes are Chromium's emulation (test/contrast.mjs).
 - That notes leave the review and the solution as they were, on drawn plans from the whole year, and that the page shows no fatal roll before the review.
 - That saving resumes once there's room, and merges with the newest save. Two tabs make drawn moves while storage fills and empties, and after each one, both pages and the save are compared with a model (two_tabs.tests).
 - That a damaged save's text is kept. Two tabs make moves in eight drawn sessions, while the save is damaged and Chromium's real storage fills and empties (views/damage.tests).

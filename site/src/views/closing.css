@@ -43,3 +43,7 @@ li {
 .eater { margin-left: auto; }
 
 @keyframes slide-in { from { translate: 0 1.5rem; opacity: 0; } }
+
+@media (forced-colors: active) {
+  .perfect :global(svg) { color: CanvasText; fill: CanvasText; }
+}
