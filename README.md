@@ -17,7 +17,7 @@ Some orders can be rolled two ways. HE(ATE)R and H(EAT)ER please the same custom
 
 To plan first, pencil a roll in by a customer's clue, with "Pencil in" or the keys 1 to 8, and then cook the whole plan. Feed everyone with no hint and no fatal roll, and the night gets a star. An empty star means that it's still to play for.
 
-The first week's nights are fixed, and grow from three customers to eight. The other 51 weeks are generated from the night's number, so `?night=40` is the same puzzle for everyone. Progress is kept in the browser. The plain address opens the last night played, and a reload stays on the night that's showing.
+The first week's nights are fixed, and grow from three customers to eight. The other 51 weeks are generated from the night's number, so `?night=40` is the same puzzle for everyone. Progress is kept in the browser. The plain address opens the night last played or chosen in the calendar, and a reload stays on the night that's showing.
 
 ## The rules
 
@@ -70,7 +70,7 @@ Decided here, where the brief is silent:
 - Nothing checks that a clue is fair. If one also fits another listed word, that word goes to the stork, and may be a fatal roll.
 - The pan spells whatever the player builds, rude or not.
 - Damage that leaves a well-formed save, such as 9001 for 9000, isn't noticed.
-- A browser has no lock on its storage, so if two tabs save within a few milliseconds, one's move may be lost.
+- A browser has no lock on its storage, so two tabs' saves 20 ms apart can lose a move.
 - Saves from before there were stars don't record past mistakes, so each of their nights is judged by the rolls and hints that it holds. A fatal roll that had been taken back is forgiven, and a win that had been started over has its star to play for.
 - Saves from before there were empty stars don't record reviews. A fatal roll in one counts as reviewed if the stall is closed, or no such roll is still among the night's rolls. So a night that was saved between a second fatal roll and its review shows an empty star until then. A tab that's still running that version drops the record when it saves, and each night is then judged in this way.
 - A fatal roll that full storage couldn't save is forgotten by a reload, as a hint is. Until it's saved, another tab doesn't know of it, and can earn the star.
