@@ -12,8 +12,8 @@ pub type Outcome = made(Serving) | undone(Roll) | cooked(Tally)
 
 const save_key = "ledger"
 
-// A slot keeps a copy of text that it can't read, or else refuses to save over it. So the slot reads
-// only an undamaged save, and the page reads what it can of any other.
+// A slot keeps a copy of text that it can't read, or else refuses to save over it. So the slot
+// reads only an undamaged save, and the page reads what it can of any other.
 live saved = storage.slot(save_key, Ledger(), from_text: read_undamaged)
 pub var shows_damage = @saved.is_unreadable
 
