@@ -69,6 +69,9 @@ Decided here, where the brief is silent:
 
 - Nothing checks that a clue is fair. If one also fits another listed word, that word goes to the stork, and may be a fatal roll.
 - The pan spells whatever the player builds, rude or not.
+- A player who leaves a night in the pause before its review loses the empty star to a fatal roll, without seeing that review.
+- At 390×844, the warning about saving can lie over "Roll it" until it's dismissed.
+- In a dark contrast theme, "Everyone ate" is hard to read on tonight's row of the calendar.
 - Damage that leaves a well-formed save, such as 9001 for 9000, isn't noticed.
 - A browser has no lock on its storage, so two tabs' saves 20 ms apart can lose a move.
 - Saves from before there were stars don't record past mistakes, so each of their nights is judged by the rolls and hints that it holds. A fatal roll that had been taken back is forgiven, and a win that had been started over has its star to play for.
