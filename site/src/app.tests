@@ -102,25 +102,6 @@ test "two tabs can't both use one ingredient" {
   expect stock(first) == "LESS / ION"
 }
 
-test "the stall stays open if its save is nonsense, or storage is full" {
-  tab = open_tab("/")
-  tab.store(:local, "ledger", `{"last_night": -3}`)
-  tab.reload()
-  tab.set_storage_full(true)
-  cook(tab, "PA(TEN)T PO(IN)T")
-  expect stock(tab) == "LESS / ION"
-}
-
-test "a save that breaks the rules opens with just its fair moves" {
-  patent = `{"wrapper":"PAT","filling":"TEN","opening":2}`
-  potent = `{"wrapper":"POT","filling":"TEN","opening":2}`
-  moves = `{"rolls":[` + "{patent},{potent}" + `],"hinted":["POINT","POINT","POINT","CHEAT"]}`
-  tab = open_tab("/")
-  tab.store(:local, "ledger", `{"entries":[{"night":1,"best":null,"moves":` + moves + `}]}`)
-  tab.reload()
-  expect stock(tab) == "LESS POT / IN ION" and tab.texts(css(".hint")) == ["", "POINT"]
-}
-
 test "the arrows move the filling but never out of the wrapper, R rolls, and Escape puts back" {
   tab = open_tab("/")
   tab.press("r")

@@ -154,37 +154,3 @@ test "the calendar opens with the focus on tonight, and paging never moves the f
     expect tab.is_focused("{direction} week")
   }
 }
-
-test "one bad word in a save doesn't erase another night's best" {
-  won = `{"night":2,"moves":{},"best":12000}`
-  damaged = `{"night":3,"moves":{"hinted":["titan"]}}`
-  tab = open_tab("/")
-  tab.store(:local, "ledger", `{"entries":[` + "{won},{damaged}" + `]}`)
-  tab.reload()
-  tab.click("Close early")
-  tab.reload()
-  tab.click("Monday, week 1")
-  expect tab.texts(css(".standing"))[1] == "Everyone ate · USh 12,000"
-  expect (tab.stored(:local, "ledger.unread") else "").contains(damaged)
-}
-
-test "whichever value in a save is damaged, the other nights keep their rolls and their best" {
-  set_time_limit(120s)
-  monday = `{"night":1,"moves":{"rolls":[{"wrapper":"PAT","filling":"TEN","opening":2}]}}`
-  wednesday = `{"night":3,"moves":{},"best":14500}`
-
-  // These are the last night played, and Tuesday's values.
-  var values: List<Text> = ["2", "2", `"LENT"`, `"AT"`, "1", `["HEATER"]`, "false", "12000"]
-  values[each(0..8)] = each("-1", "365", `"soon"`, "null", "[0]")
-  roll = "\{\"wrapper\":{values[2]},\"filling\":{values[3]},\"opening\":{values[4]}\}"
-  moves = "\{\"rolls\":[{roll}],\"hinted\":{values[5]},\"has_closed_early\":{values[6]}\}"
-  tuesday = "\{\"night\":{values[1]},\"moves\":{moves},\"best\":{values[7]}\}"
-  ledger = "\{\"last_night\":{values[0]},\"entries\":[{monday},{tuesday},{wednesday}]\}"
-
-  tab = open_blank_tab()
-  tab.store(:local, "ledger", ledger)
-  tab.visit("/?night=1")
-  expect stock(tab) == "LESS POT / IN ION"
-  tab.click("Monday, week 1")
-  expect tab.texts(css(".standing"))[2] == "Everyone ate · USh 14,500"
-}

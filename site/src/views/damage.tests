@@ -1,7 +1,8 @@
+// Saves that have been damaged or edited, as the player meets them.
 import random
-import test_tabs { BrowserTab, css, wait }
+import test_tabs { BrowserTab, css, open_blank_tab, open_tab, wait }
 import ../player {
-  cook, meals, open_quiet_tab, open_saved_tab, serve_monday, standings, week_of_stars,
+  cook, meals, notes, open_quiet_tab, open_saved_tab, serve_monday, standings, stock, week_of_stars,
 }
 
 with test_tabs
@@ -9,7 +10,7 @@ with test_tabs
 const message = "Some saved progress couldn’t be read."
 const warning = "Your changes couldn't be saved on this device."
 
-test "a night that can't be read is announced, until a move has been saved" {
+test "a night that can't be read is announced until a move is saved, and erases no other's best" {
   won = `{"night":2,"moves":{},"best":12000}`
   damaged = `{"night":3,"moves":{"hinted":["titan"]}}`
   tab = open_saved_tab(`{"entries":[` + "{won},{damaged}" + `]}`)
@@ -18,6 +19,29 @@ test "a night that can't be read is announced, until a move has been saved" {
   cook(tab, "PA(TEN)T")
   tab.reload()
   expect not tab.is_visible(message) and meals(tab) == ["PATENT"]
+  expect standings(tab)[1] == "Everyone ate · USh 12,000"
+  expect (tab.stored(:local, "ledger.unread") else "").contains(damaged)
+}
+
+test "whichever value in a save is damaged, the other nights keep their rolls and their best" {
+  set_time_limit(120s)
+  monday = `{"night":1,"moves":{"rolls":[{"wrapper":"PAT","filling":"TEN","opening":2}]}}`
+  wednesday = `{"night":3,"moves":{},"best":14500}`
+
+  // These are the last night played, and Tuesday's values.
+  var values: List<Text> = ["2", "2", `"LENT"`, `"AT"`, "1", `["HEATER"]`, "false", "12000"]
+  values[each(0..8)] = each("-1", "365", `"soon"`, "null", "[0]")
+  roll = "\{\"wrapper\":{values[2]},\"filling\":{values[3]},\"opening\":{values[4]}\}"
+  moves = "\{\"rolls\":[{roll}],\"hinted\":{values[5]},\"has_closed_early\":{values[6]}\}"
+  tuesday = "\{\"night\":{values[1]},\"moves\":{moves},\"best\":{values[7]}\}"
+  ledger = "\{\"last_night\":{values[0]},\"entries\":[{monday},{tuesday},{wednesday}]\}"
+
+  tab = open_blank_tab()
+  tab.store(:local, "ledger", ledger)
+  tab.visit("/?night=1")
+  expect stock(tab) == "LESS POT / IN ION"
+  tab.click("Monday, week 1")
+  expect tab.texts(css(".standing"))[2] == "Everyone ate · USh 14,500"
 }
 
 test "a save that can't be read at all is announced, and the message can be dismissed" {
@@ -28,6 +52,32 @@ test "a save that can't be read at all is announced, and the message can be dism
   cook(tab, "PA(TEN)T")
   tab.reload()
   expect not tab.is_visible(message) and meals(tab) == ["PATENT"]
+}
+
+test "the stall stays open if its save is nonsense, or storage is full" {
+  tab = open_tab("/")
+  tab.store(:local, "ledger", `{"last_night": -3}`)
+  tab.reload()
+  tab.set_storage_full(true)
+  cook(tab, "PA(TEN)T PO(IN)T")
+  expect stock(tab) == "LESS / ION"
+}
+
+test "a save that breaks the rules opens with just its fair moves" {
+  patent = `{"wrapper":"PAT","filling":"TEN","opening":2}`
+  potent = `{"wrapper":"POT","filling":"TEN","opening":2}`
+  moves = `{"rolls":[` + "{patent},{potent}" + `],"hinted":["POINT","POINT","POINT","CHEAT"]}`
+  tab = open_tab("/")
+  tab.store(:local, "ledger", `{"entries":[{"night":1,"best":null,"moves":` + moves + `}]}`)
+  tab.reload()
+  expect stock(tab) == "LESS POT / IN ION" and tab.texts(css(".hint")) == ["", "POINT"]
+}
+
+test "a saved note for nobody doesn't show, and one from another stock is used up" {
+  cheat = `{"wrapper":"CAT","filling":"HE","opening":1}`
+  saved = "[[-1,{cheat}],[1,{cheat}],[3,{cheat}]]"
+  tab = open_saved_tab(`{"entries":[{"night":1,"moves":{"notes":` + saved + `}}]}`)
+  expect notes(tab) == "Okello CHEAT Used up" and tab.is_disabled("Cook the plan")
 }
 
 test "a first visit brings no message" { expect not open_quiet_tab("/").is_visible(message) }

@@ -1,7 +1,7 @@
 import test_tabs { css, wait }
 import ../helpers { rolled }
 import ../player {
-  cook, fill_pan, marks, meals, notes, open_quiet_tab, open_saved_tab, pencil, said, stock,
+  cook, fill_pan, marks, meals, notes, open_quiet_tab, pencil, said, stock,
 }
 
 with test_tabs
@@ -192,11 +192,4 @@ test "the pan stays put while a roll is chosen, and a full plan still fits the s
   }
 
   expect tab.count(css(".caution")) == 8 and tab.bounding_box("Roll it").y == fresh.y
-}
-
-test "a saved note for nobody doesn't show, and one from another stock is used up" {
-  cheat = `{"wrapper":"CAT","filling":"HE","opening":1}`
-  saved = "[[-1,{cheat}],[1,{cheat}],[3,{cheat}]]"
-  tab = open_saved_tab(`{"entries":[{"night":1,"moves":{"notes":` + saved + `}}]}`)
-  expect notes(tab) == "Okello CHEAT Used up" and tab.is_disabled("Cook the plan")
 }
