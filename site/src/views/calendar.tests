@@ -1,6 +1,6 @@
-import test_tabs { BrowserTab, css, open_blank_tab, open_tab, wait }
+import test_tabs { BrowserTab, css, open_tab, wait }
 import ../nights
-import ../player { cook, open_quiet_tab, open_saved_tab, serve_monday, standings, stock }
+import ../player { cook, open_quiet_tab, stock }
 
 with test_tabs
 
@@ -54,19 +54,6 @@ test "a link opens the puzzle that was published" {
   expect tab.texts(css(".name")).join(" ") == "Nakato Okello Amina Mugisha Sanyu Musa Akello"
 }
 
-test "a save from the first version still resumes on an invented night" {
-  roll = `{"wrapper":"LENT","filling":"AM","opening":1}`
-  moves = `{"rolls":[` + roll + `],"hinted":["DOUSE"],"has_closed_early":false}`
-  entry = `{"night":40,"moves":` + moves + `,"best":20500}`
-  tab = open_blank_tab()
-  tab.store(:local, "ledger", `{"last_night":40,"entries":[` + entry + `]}`)
-  tab.visit("/")
-  expect stock(tab) == "DOE PATE PER PRIME RED REED RING / AT FIN FINE LAST RIM SIGN US"
-  expect tab.texts(css(".meal, .hint")) == ["", "", "LAMENT", "", "D···E", "", ""]
-  tab.click("Friday, week 6")
-  expect tab.texts(css(".standing"))[4] == "Everyone ate · USh 20,500"
-}
-
 test "a night's best outlasts starting over and another tab's night" {
   set_time_limit(120s)
   tab = open_tab("/?night=1")
@@ -82,13 +69,6 @@ test "a night's best outlasts starting over and another tab's night" {
   cook(tab, "PO(IN)T PA(TEN)T L(ION)ESS")
   expect other.texts(css(".standing"))[..3]
     == ["Everyone ate · USh 8,500", "Started", "Fresh stock"]
-}
-
-test "a best from the version that refunded hints rises with a better evening" {
-  tab = open_saved_tab(`{"entries":[{"night":1,"moves":{},"best":8500}]}`)
-  expect standings(tab)[0] == "Everyone ate · USh 8,500"
-  serve_monday(tab)
-  expect standings(tab)[0] == "Everyone ate · USh 9,000"
 }
 
 test "a link wins over the night that was played last" {

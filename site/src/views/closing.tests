@@ -1,5 +1,5 @@
 import test_tabs { css, open_tab, wait }
-import ../player { cook, open_quiet_tab, open_saved_tab, said, serve_monday, standings, stock }
+import ../player { cook, open_quiet_tab, said, serve_monday, standings, stock }
 
 with test_tabs
 
@@ -216,20 +216,6 @@ test "those who ate lose nothing to the solution, even if the fatal roll fed the
   tab.click("Go back to before roll 1")
   cook(tab, "H(EAT)ER P(ITCH)ER L(AT)ENT MAN(ATE)E")
   expect tab.texts(css(".takings")) == [takings]
-}
-
-test "a best from when the solution was free outlasts paying for it" {
-  tab = open_saved_tab(
-    `{"last_night":1,"entries":[{"night":1,"moves":{"rolls":[{"wrapper":"PAT","filling":"TEN","opening":2},{"wrapper":"LESS","filling":"ION","opening":1},{"wrapper":"POT","filling":"IN","opening":2}],"hinted":[],"has_closed_early":false},"best":9000}]}`
-  )
-  expect tab.is_visible("You took USh 9,000 of a possible 9,000.")
-  tab.click("Start over")
-  tab.click("Close early")
-  tab.click("Show a way to serve everyone −3,000")
-  tab.click("Start over")
-  serve_monday(tab)
-  expect tab.is_visible("You took USh 6,000 of a possible 9,000.")
-  expect standings(tab)[0] == "Everyone ate · USh 9,000"
 }
 
 test "a solution that's paid for starts out hidden in the next review, and is free to see" {

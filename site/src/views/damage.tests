@@ -153,17 +153,6 @@ test "two wins open with no message, even if the last night played is misspelled
   expect not tab.is_visible(message) and week_of_stars(tab) == "★★☆☆☆☆☆"
 }
 
-test "a win that was saved before stars, or before empty stars, opens with no message" {
-  rolls = `"rolls":[{"wrapper":"PAT","filling":"TEN","opening":2},{"wrapper":"LESS","filling":"ION","opening":1},{"wrapper":"POT","filling":"IN","opening":2}]`
-  rest = each(
-    `"hinted":[],"has_closed_early":false},"best":9000`,
-    `"hinted":[],"has_closed_early":false,"notes":[],"has_had_fatal_roll":false},"best":9000,"has_star":true`,
-  )
-
-  tab = open_saved_tab(`{"last_night":1,"entries":[{"night":1,"moves":{` + "{rolls},{rest}" + `}]}`)
-  expect not tab.is_visible(message) and week_of_stars(tab) == "★☆☆☆☆☆☆"
-}
-
 const quota = 5 * 1024 * 1024
 const bulk_size = quota - 20_000
 

@@ -1,8 +1,6 @@
 import test_tabs { css, wait }
 import ../helpers { rolled }
-import ../player {
-  cook, fill_pan, marks, meals, notes, open_quiet_tab, pencil, said, stock,
-}
+import ../player { cook, fill_pan, marks, meals, notes, open_quiet_tab, pencil, said, stock }
 
 with test_tabs
 
