@@ -3,6 +3,9 @@ import ./menu { read_words }
 import ./roll { Roll, Word }
 import ./stall { Stall }
 
+pub const winning_monday = "PA(TEN)T L(ION)ESS PO(IN)T"
+pub const winning_tuesday = "H(EAT)ER P(ITCH)ER L(AT)ENT MAN(ATE)E"
+
 pub fn rolled(text: Str) -> Roll { Roll.parse(text) else panic("that isn't a roll") }
 
 // PATENT is PA(TEN)T or P(AT)ENT, but POTENT can't do without PENT.

@@ -1,4 +1,4 @@
-import ./helpers { rolled }
+import ./helpers { rolled, winning_monday }
 import ./menu { is_listed }
 
 test "a night's best survives a worse evening, and a hungry one doesn't count" {
@@ -81,7 +81,7 @@ test "whichever character of a save is changed, it's damaged exactly when a nigh
   var game = Game(1), ledger = Ledger()
   _ = game.pencil(0, rolled("PA(TEN)T"))
   game.ask_for_hint("POINT")
-  for text in "PA(TEN)T L(ION)ESS PO(IN)T".words() { _ = game.make(rolled(text)) }
+  for text in winning_monday.words() { _ = game.make(rolled(text)) }
   ledger.record(game)
   ledger.record(Game(2))
   save = json.encode(ledger)

@@ -1,8 +1,9 @@
 // Saves that earlier versions of the game wrote.
 import test_tabs { css, open_blank_tab, wait }
+import ./helpers { winning_tuesday }
 import ./player {
-  cook, is_perfect, meals, notes, open_quiet_tab, open_saved_tab, serve_monday, standings,
-  starred_days, stock, week_of_stars,
+  cook, is_perfect, meals, notes, open_quiet_tab, open_saved_tab, serve_monday, serve_tuesday,
+  standings, stock, week_of_stars,
 }
 
 with test_tabs
@@ -60,40 +61,41 @@ test "a win that was saved before stars, or before empty stars, opens with no me
 
 test "a save from before stars is judged by the rolls that it holds" {
   tab = open_saved_tab(old_save([old_monday, old_tuesday]))
-  expect is_perfect(tab) and starred_days(tab) == ["Monday"]
+  expect is_perfect(tab) and week_of_stars(tab) == "★☆☆☆☆☆☆"
   tab.click("Start over")
   tab.reload()
-  expect notes(tab) == "" and starred_days(tab) == ["Monday"]
+  expect notes(tab) == "" and week_of_stars(tab) == "★☆☆☆☆☆☆"
   tab.visit("/?night=2")
   expect notes(tab) == "" and meals(tab) == ["HEATER"]
   tab.click("Close early")
   tab.click("Go back to before roll 1")
-  cook(tab, "H(EAT)ER P(ITCH)ER L(AT)ENT MAN(ATE)E")
-  wait(2s)
+  serve_tuesday(tab)
   expect tab.is_visible("You took USh 12,000 of a possible 12,000.") and not is_perfect(tab)
-  expect starred_days(tab) == ["Monday"]
+  expect week_of_stars(tab) == "★-☆☆☆☆☆"
 }
 
 test "an old win has its star without being opened, unless it had a hint or was started over" {
   hinted = old_monday.replace(`"hinted":[]`, `"hinted":["POINT"]`)
   started_over = `{"night":1,"moves":{},"best":9000}`
-  (monday, stars) = each((old_monday[..], 1), (hinted[..], 0), (started_over, 0))
+  (monday, star) = each((old_monday[..], "★"), (hinted[..], "-"), (started_over, "☆"))
   tab = open_saved_tab(old_save([monday]))
   tab.visit("/?night=2")
   cook(tab, "L(AT)ENT")
   tab.reload()
-  expect starred_days(tab).size == stars and standings(tab)[0] == "Everyone ate · USh 9,000"
+  expect week_of_stars(tab) == "{star}☆☆☆☆☆☆" and standings(tab)[0] == "Everyone ate · USh 9,000"
 }
 
 test "an old save's night is judged before a tab that slept through it replaces its rolls" {
   paint = `{"night":1,"moves":{"rolls":[{"wrapper":"PAT","filling":"IN","opening":2}]}}`
-  (monday, stars) = each((old_monday[..], 1), (paint, 0))
+  (monday, before_review, at_review) = each((old_monday[..], "★", "★"), (paint, "☆", "-"))
   tab = open_quiet_tab("/?night=1")
   tab.store(:local, "ledger", old_save([monday]), is_heard: false)
   cook(tab, "L(ION)ESS")
-  expect starred_days(tab).size == stars
+  expect week_of_stars(tab) == "{before_review}☆☆☆☆☆☆"
   cook(tab, "PA(TEN)T PO(IN)T")
-  expect starred_days(tab).size == stars
+  expect week_of_stars(tab) == "{before_review}☆☆☆☆☆☆"
+  wait(2s)
+  expect week_of_stars(tab) == "{at_review}☆☆☆☆☆☆"
 }
 
 test "an old win with no star, hint or fatal roll on record has its star to play for" {
@@ -102,7 +104,7 @@ test "an old win with no star, hint or fatal roll on record has its star to play
   tab = open_saved_tab(old_save([old_monday, tuesday, wednesday]))
   expect week_of_stars(tab) == "★☆-☆☆☆☆"
   tab.visit("/?night=2")
-  cook(tab, "H(EAT)ER P(ITCH)ER L(AT)ENT MAN(ATE)E")
+  cook(tab, winning_tuesday)
   expect week_of_stars(tab) == "★★-☆☆☆☆"
 }
 

@@ -3,8 +3,8 @@ import ./game { Game, Moves, Tally }
 import ./menu { is_listed }
 import ./nights { Night }
 import ./player {
-  cook, fill_pan, is_perfect, marks, meals, notes, open_quiet_tab, pencil, said, starred_days,
-  stock,
+  cook, fill_pan, is_perfect, marks, meals, notes, open_quiet_tab, pencil, said, serve_tuesday,
+  stock, week_of_stars,
 }
 import ./review { solution, verdict }
 
@@ -27,7 +27,7 @@ test "a clash stops the plan from being cooked, until it's pencilled over" with 
   wait(2s)
   expect tab.texts(css(".closing .rolled")) == ["PATENT", "LIONESS", "POINT"]
   expect tab.is_visible("You took USh 9,000 of a possible 9,000.") and is_perfect(tab)
-  expect starred_days(tab) == ["Monday"]
+  expect week_of_stars(tab) == "★☆☆☆☆☆☆"
 }
 
 test "part of a plan can be cooked, which empties the pan and is saved" with test_tabs {
@@ -57,10 +57,9 @@ test "a roll by hand can use up a note, and going back restores only the note" w
   expect notes(tab) == "Mugisha HEATER Akello MANATEE" and tab.is_enabled("Cook the plan")
   tab.reload()
   for _ in 0..2 {
-    cook(tab, "H(EAT)ER P(ITCH)ER L(AT)ENT MAN(ATE)E")
-    wait(2s)
+    serve_tuesday(tab)
     expect tab.is_visible("You took USh 12,000 of a possible 12,000.") and not is_perfect(tab)
-    expect starred_days(tab) == []
+    expect week_of_stars(tab) == "☆-☆☆☆☆☆"
     tab.click("Start over")
     expect notes(tab) == ""
   }

@@ -1,6 +1,6 @@
 // The steps that a player takes, for the page's tests.
 import test_tabs { BrowserTab, css, open_blank_tab, wait }
-import ./helpers { rolled }
+import ./helpers { rolled, winning_monday, winning_tuesday }
 
 // Sound needs Chromium, so a test of many cases is much quicker without it.
 pub fn open_quiet_tab(address: Str) -> BrowserTab {
@@ -45,7 +45,12 @@ pub fn notes(tab: BrowserTab) -> Text {
 
 // Feeds everyone on night 1, and waits for the review.
 pub fn serve_monday(tab: BrowserTab) {
-  cook(tab, "PA(TEN)T L(ION)ESS PO(IN)T")
+  cook(tab, winning_monday)
+  wait(2s)
+}
+
+pub fn serve_tuesday(tab: BrowserTab) {
+  cook(tab, winning_tuesday)
   wait(2s)
 }
 
@@ -75,14 +80,6 @@ pub fn marks(tab: BrowserTab) -> Text {
 pub fn is_perfect(tab: BrowserTab) -> Bool { tab.is_visible("A perfect night!") }
 
 pub fn why_no_star(tab: BrowserTab) -> Text { tab.texts(css(".no-star")).join("") }
-
-// Reads which of this week's days have a star, and shuts the calendar again.
-pub fn starred_days(tab: BrowserTab) -> List<Text> {
-  tab.click(css(".controls button:first-child"))
-  days = tab.texts(css(".day:has(.perfect) b"))
-  tab.click("Back to the stall")
-  days
-}
 
 // Reads this week's stars from the calendar, as in "★☆-☆☆☆☆", and shuts it again. Tonight's has
 // to be the one beside the takings.

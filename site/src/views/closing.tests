@@ -1,4 +1,5 @@
 import test_tabs { css, open_tab, wait }
+import ../helpers { winning_monday, winning_tuesday }
 import ../player { cook, open_quiet_tab, said, serve_monday, standings, stock }
 
 with test_tabs
@@ -109,7 +110,7 @@ test "going back keeps the hints and what they cost, even one bought after the f
   tab.click("Open up again")
   tab.reload()
   expect tab.texts(css(".hint")) == ["", "L·····S", "P···T"]
-  cook(tab, "PA(TEN)T L(ION)ESS PO(IN)T")
+  cook(tab, winning_monday)
   expect tab.texts(css(".takings")) == ["USh 8,000"]
 }
 
@@ -214,7 +215,7 @@ test "those who ate lose nothing to the solution, even if the fatal roll fed the
   expect tab.is_visible("You took USh 9,000 of a possible 12,000.")
   expect tab.has_text(css(".verdict"), "Roll 1, ATE in HER,")
   tab.click("Go back to before roll 1")
-  cook(tab, "H(EAT)ER P(ITCH)ER L(AT)ENT MAN(ATE)E")
+  cook(tab, winning_tuesday)
   expect tab.texts(css(".takings")) == [takings]
 }
 

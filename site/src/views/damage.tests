@@ -1,8 +1,9 @@
 // Saves that have been damaged or edited, as the player meets them.
 import random
-import test_tabs { BrowserTab, css, open_blank_tab, open_tab, wait }
+import test_tabs { BrowserTab, css, open_blank_tab, open_tab }
 import ../player {
-  cook, meals, notes, open_quiet_tab, open_saved_tab, serve_monday, standings, stock, week_of_stars,
+  cook, meals, notes, open_quiet_tab, open_saved_tab, serve_monday, serve_tuesday, standings, stock,
+  week_of_stars,
 }
 
 with test_tabs
@@ -102,8 +103,7 @@ fn win_two_nights() -> BrowserTab {
   tab = open_quiet_tab("/?night=1")
   serve_monday(tab)
   tab.click("Open on Tuesday")
-  cook(tab, "H(EAT)ER P(ITCH)ER L(AT)ENT MAN(ATE)E")
-  wait(2s)
+  serve_tuesday(tab)
   tab
 }
 

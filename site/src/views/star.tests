@@ -1,16 +1,11 @@
 // How a night's star is earned and lost, and where the page shows it.
 import test_tabs { BrowserTab, css, role, wait }
 import ../player {
-  cook, is_perfect, meals, notes, open_quiet_tab, pencil, said, serve_monday, standings,
-  starred_days, stock, tonights_star, week_of_stars, why_no_star,
+  cook, is_perfect, meals, notes, open_quiet_tab, pencil, said, serve_monday, serve_tuesday,
+  standings, stock, tonights_star, week_of_stars, why_no_star,
 }
 
 with test_tabs
-
-fn serve_tuesday(tab: BrowserTab) {
-  cook(tab, "H(EAT)ER P(ITCH)ER L(AT)ENT MAN(ATE)E")
-  wait(2s)
-}
 
 test "every night has a star to play for, and one that's earned stays full" {
   tab = open_quiet_tab("/?night=364")
@@ -33,7 +28,7 @@ test "a night keeps its star, though a later evening with a hint isn't perfect" 
   tab.click("Hint, Okello, for 500 shillings")
   serve_monday(tab)
   tab.reload()
-  expect tab.is_visible("Everyone ate!") and not is_perfect(tab) and starred_days(tab) == ["Monday"]
+  expect tab.is_visible("Everyone ate!") and not is_perfect(tab) and week_of_stars(tab) == "★☆☆☆☆☆☆"
 }
 
 test "a harmless roll for the stork doesn't spoil a night, and its star is for good" {
@@ -47,11 +42,11 @@ test "a harmless roll for the stork doesn't spoil a night, and its star is for g
   cook(tab, "S(ORB)ET")
   tab.click("Close early")
   expect tab.has_text(css(".verdict"), "Roll 1, ORB in SET,") and not is_perfect(tab)
-  expect starred_days(tab) == ["Sunday"]
+  expect week_of_stars(tab) == "☆☆☆☆☆☆★"
   tab.visit("/?night=1")
   tab.click("Hint, Okello, for 500 shillings")
   serve_monday(tab)
-  expect tab.texts(css(".takings")) == ["USh 8,500"] and starred_days(tab) == ["Sunday"]
+  expect tab.texts(css(".takings")) == ["USh 8,500"] and week_of_stars(tab) == "-☆☆☆☆☆★"
 }
 
 test "nor does closing early, starting over or a roll that comes undone" {
@@ -79,7 +74,7 @@ test "a hint spoils a night, and so does seeing the solution" {
 
   serve_monday(tab)
   expect tab.is_visible("You took USh {takings} of a possible 9,000.") and not is_perfect(tab)
-  expect starred_days(tab) == []
+  expect week_of_stars(tab) == "-☆☆☆☆☆☆"
 }
 
 test "going back, starting over and reloading don't forgive a fatal roll" {
@@ -90,7 +85,7 @@ test "going back, starting over and reloading don't forgive a fatal roll" {
   if each(false, true) { tab.reload() }
   serve_monday(tab)
   expect tab.is_visible("You took USh 9,000 of a possible 9,000.") and not is_perfect(tab)
-  expect starred_days(tab) == []
+  expect week_of_stars(tab) == "-☆☆☆☆☆☆"
 }
 
 test "a hint takes the empty star at once, and only that night's" {
@@ -207,7 +202,7 @@ test "a fatal roll that another tab saved counts, even in a tab that slept throu
   tab.store(:local, "ledger", save, is_heard: false)
   cook(tab, "L(ION)ESS")
   wait(2s)
-  expect tab.is_visible("Everyone ate!") and not is_perfect(tab) and starred_days(tab) == []
+  expect tab.is_visible("Everyone ate!") and not is_perfect(tab) and week_of_stars(tab) == "-☆☆☆☆☆☆"
 }
 
 test "another tab's fatal roll doesn't give itself away by emptying this one's pan" {
@@ -237,7 +232,7 @@ test "of two tabs, the notes go with the rolls that are kept, and a fatal roll c
 
   serve_monday(second)
   expect second.is_visible("You took USh 9,000 of a possible 9,000.")
-  expect not is_perfect(second) and starred_days(second) == []
+  expect not is_perfect(second) and week_of_stars(second) == "-☆☆☆☆☆☆"
 }
 
 test "a star from either tab counts, whichever saves last" {
@@ -252,7 +247,7 @@ test "a star from either tab counts, whichever saves last" {
   first.click("Start over")
   for tab in [first, second] {
     tab.reload()
-    expect starred_days(tab) == ["Monday"]
+    expect week_of_stars(tab) == "★☆☆☆☆☆☆"
   }
 }
 
