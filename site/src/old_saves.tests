@@ -1,26 +1,27 @@
-// Saves that earlier versions of the game wrote.
-import test_tabs { css, open_blank_tab, wait }
+// Saves that earlier versions of the game wrote. Their nights are typed out, so that they stay as
+// they were when today's code changes.
+import test_tabs { css, wait }
 import ./helpers { winning_tuesday }
 import ./player {
-  cook, is_perfect, meals, notes, open_quiet_tab, open_saved_tab, serve_monday, serve_tuesday,
-  standings, stock, week_of_stars,
+  cook, damage_message, is_perfect, meals, notes, open_quiet_tab, open_saved_tab, serve_monday,
+  serve_tuesday, standings, stock, week_of_stars,
 }
+import ./samples { changed, save_of }
 
 with test_tabs
 
-const message = "Some saved progress couldn’t be read."
+// These are from before stars: a won Monday, and Tuesday after the fatal HE(ATE)R.
 const old_monday = `{"night":1,"moves":{"rolls":[{"wrapper":"PAT","filling":"TEN","opening":2},{"wrapper":"LESS","filling":"ION","opening":1},{"wrapper":"POT","filling":"IN","opening":2}],"hinted":[],"has_closed_early":false},"best":9000}`
 const old_tuesday = `{"night":2,"moves":{"rolls":[{"wrapper":"HER","filling":"ATE","opening":2}],"hinted":[],"has_closed_early":false}}`
 
-fn old_save(entries: [Str]) -> Text { `{"last_night":1,"entries":[` + entries.join(",") + `]}` }
+// This is the same Tuesday, as the version that had only full stars saved it.
+const spoiled_tuesday = `{"night":2,"moves":{"rolls":[{"wrapper":"HER","filling":"ATE","opening":2}],"hinted":[],"has_closed_early":false,"notes":[],"has_had_fatal_roll":true},"has_star":false}`
+
+fn old_save(entries: [Str]) -> Text { save_of(entries, last_night: 1) }
 
 test "a save from the first version still resumes on an invented night" {
-  roll = `{"wrapper":"LENT","filling":"AM","opening":1}`
-  moves = `{"rolls":[` + roll + `],"hinted":["DOUSE"],"has_closed_early":false}`
-  entry = `{"night":40,"moves":` + moves + `,"best":20500}`
-  tab = open_blank_tab()
-  tab.store(:local, "ledger", `{"last_night":40,"entries":[` + entry + `]}`)
-  tab.visit("/")
+  friday = `{"night":40,"moves":{"rolls":[{"wrapper":"LENT","filling":"AM","opening":1}],"hinted":["DOUSE"],"has_closed_early":false},"best":20500}`
+  tab = open_saved_tab(save_of([friday], last_night: 40), address: "/")
   expect stock(tab) == "DOE PATE PER PRIME RED REED RING / AT FIN FINE LAST RIM SIGN US"
   expect tab.texts(css(".meal, .hint")) == ["", "", "LAMENT", "", "D···E", "", ""]
   tab.click("Friday, week 6")
@@ -35,9 +36,7 @@ test "a best from the version that refunded hints rises with a better evening" {
 }
 
 test "a best from when the solution was free outlasts paying for it" {
-  tab = open_saved_tab(
-    `{"last_night":1,"entries":[{"night":1,"moves":{"rolls":[{"wrapper":"PAT","filling":"TEN","opening":2},{"wrapper":"LESS","filling":"ION","opening":1},{"wrapper":"POT","filling":"IN","opening":2}],"hinted":[],"has_closed_early":false},"best":9000}]}`
-  )
+  tab = open_saved_tab(old_save([old_monday]))
   expect tab.is_visible("You took USh 9,000 of a possible 9,000.")
   tab.click("Start over")
   tab.click("Close early")
@@ -49,14 +48,14 @@ test "a best from when the solution was free outlasts paying for it" {
 }
 
 test "a win that was saved before stars, or before empty stars, opens with no message" {
-  rolls = `"rolls":[{"wrapper":"PAT","filling":"TEN","opening":2},{"wrapper":"LESS","filling":"ION","opening":1},{"wrapper":"POT","filling":"IN","opening":2}]`
-  rest = each(
-    `"hinted":[],"has_closed_early":false},"best":9000`,
-    `"hinted":[],"has_closed_early":false,"notes":[],"has_had_fatal_roll":false},"best":9000,"has_star":true`,
+  starred_monday = changed(
+    old_monday,
+    `},"best":9000`,
+    `,"notes":[],"has_had_fatal_roll":false},"best":9000,"has_star":true`,
   )
 
-  tab = open_saved_tab(`{"last_night":1,"entries":[{"night":1,"moves":{` + "{rolls},{rest}" + `}]}`)
-  expect not tab.is_visible(message) and week_of_stars(tab) == "★☆☆☆☆☆☆"
+  tab = open_saved_tab(old_save([each(old_monday[..], starred_monday[..])]))
+  expect not tab.is_visible(damage_message) and week_of_stars(tab) == "★☆☆☆☆☆☆"
 }
 
 test "a save from before stars is judged by the rolls that it holds" {
@@ -75,7 +74,7 @@ test "a save from before stars is judged by the rolls that it holds" {
 }
 
 test "an old win has its star without being opened, unless it had a hint or was started over" {
-  hinted = old_monday.replace(`"hinted":[]`, `"hinted":["POINT"]`)
+  hinted = changed(old_monday, `"hinted":[]`, `"hinted":["POINT"]`)
   started_over = `{"night":1,"moves":{},"best":9000}`
   (monday, star) = each((old_monday[..], "★"), (hinted[..], "-"), (started_over, "☆"))
   tab = open_saved_tab(old_save([monday]))
@@ -108,9 +107,6 @@ test "an old win with no star, hint or fatal roll on record has its star to play
   expect week_of_stars(tab) == "★★-☆☆☆☆"
 }
 
-// This is Tuesday after HE(ATE)R, as the version that had only full stars saved it.
-const spoiled_tuesday = `{"night":2,"moves":{"rolls":[{"wrapper":"HER","filling":"ATE","opening":2}],"hinted":[],"has_closed_early":false,"notes":[],"has_had_fatal_roll":true},"has_star":false}`
-
 test "an old save's fatal roll leaves the star until its review" {
   tab = open_saved_tab(old_save([each(old_tuesday, spoiled_tuesday)]))
   expect week_of_stars(tab) == "☆☆☆☆☆☆☆"
@@ -122,7 +118,7 @@ test "an old save's fatal roll leaves the star until its review" {
 }
 
 test "an old save that's at the review of a fatal roll has no star, then or afterward" {
-  tuesday = each(old_tuesday, spoiled_tuesday).replace(`early":false`, `early":true`)
+  tuesday = changed(each(old_tuesday, spoiled_tuesday), `early":false`, `early":true`)
   tab = open_saved_tab(old_save([tuesday]))
   expect week_of_stars(tab) == "☆-☆☆☆☆☆"
   tab.visit("/?night=2")
@@ -132,7 +128,7 @@ test "an old save that's at the review of a fatal roll has no star, then or afte
 }
 
 test "nor has one whose fatal roll was taken back, even once another is made" {
-  tuesday = spoiled_tuesday.replace(`{"wrapper":"HER","filling":"ATE","opening":2}`, "")
+  tuesday = changed(spoiled_tuesday, `{"wrapper":"HER","filling":"ATE","opening":2}`, "")
   tab = open_saved_tab(old_save([tuesday]))
   expect week_of_stars(tab) == "☆-☆☆☆☆☆"
   tab.visit("/?night=2")

@@ -1,5 +1,6 @@
 import test_tabs { css, open_tab, role }
-import ./player { cook, meals, open_quiet_tab, serve_monday, standings }
+import ./player { cook, meals, open_quiet_tab, saving_warning, serve_monday, standings }
+import ./samples { entry, save_of }
 
 with test_tabs
 
@@ -8,7 +9,7 @@ test "once there's room, a move saves the night before too" {
   tab.set_storage_full(true)
   serve_monday(tab)
   tab.click("Open on Tuesday")
-  expect tab.has_text(role(:alert), "Your changes couldn't be saved on this device.")
+  expect tab.has_text(role(:alert), saving_warning)
   tab.set_storage_full(false)
   cook(tab, "L(AT)ENT")
   expect tab.count(role(:alert)) == 0
@@ -35,9 +36,8 @@ test "once there's room, a tab saves again, though another has saved meanwhile" 
 test "a tab that slept through another's save keeps its own roll, and takes the other's hints" {
   tab = open_quiet_tab("/")
   cook(tab, "PA(TEN)T PO(IN)T")
-  monday = `{"night":1,"moves":{"hinted":["LIONESS"]}}`
-  tuesday = `{"night":2,"moves":{},"best":12000}`
-  tab.store(:local, "ledger", `{"entries":[` + "{monday},{tuesday}" + `]}`, is_heard: false)
+  save = save_of([entry(1, hinted: "LIONESS"), entry(2, best: 12000)])
+  tab.store(:local, "ledger", save, is_heard: false)
   cook(tab, "L(ION)ESS")
   for _ in 0..2 {
     expect meals(tab) == ["PATENT", "LIONESS", "POINT"]

@@ -2,6 +2,9 @@
 import test_tabs { BrowserTab, css, open_blank_tab, wait }
 import ./helpers { rolled, winning_monday, winning_tuesday }
 
+pub const damage_message = "Some saved progress couldn’t be read."
+pub const saving_warning = "Your changes couldn't be saved on this device."
+
 // Sound needs Chromium, so a test of many cases is much quicker without it.
 pub fn open_quiet_tab(address: Str) -> BrowserTab {
   tab = open_blank_tab()
@@ -10,12 +13,11 @@ pub fn open_quiet_tab(address: Str) -> BrowserTab {
   tab
 }
 
-// Opens night 1, with a save in place.
-pub fn open_saved_tab(save: Str) -> BrowserTab {
+pub fn open_saved_tab(save: Str, address: Str = "/?night=1") -> BrowserTab {
   tab = open_blank_tab()
   tab.store(:local, "ledger", save)
   tab.close()
-  open_quiet_tab("/?night=1")
+  open_quiet_tab(address)
 }
 
 // Makes rolls such as "PA(TEN)T PO(IN)T".

@@ -1,6 +1,7 @@
 import test_tabs { css, open_tab, wait }
 import ../helpers { winning_monday, winning_tuesday }
 import ../player { cook, open_quiet_tab, said, serve_monday, standings, stock }
+import ../samples { entry, save_of }
 
 with test_tabs
 
@@ -246,8 +247,8 @@ test "the solution is hidden when another tab's save leaves someone else hungry"
   tab.click("Show a way to serve everyone −1,000")
 
   // The other tab has started over and closed early, and this one hears of both at once.
-  moves = `{"hinted":["POINT","POINT"],"has_closed_early":true}`
-  tab.store(:local, "ledger", `{"entries":[{"night":1,"moves":` + moves + `}]}`)
+  monday = entry(1, hinted: "POINT POINT", has_closed_early: true)
+  tab.store(:local, "ledger", save_of([monday]))
   expect tab.texts(css("summary, details .rolled")) == ["Show a way to serve everyone −2,000"]
 }
 

@@ -1,45 +1,45 @@
 // Saves that have been damaged or edited, as the player meets them.
 import random
-import test_tabs { BrowserTab, css, open_blank_tab, open_tab }
+import test_tabs { BrowserTab, css, open_tab }
 import ../player {
-  cook, meals, notes, open_quiet_tab, open_saved_tab, serve_monday, serve_tuesday, standings, stock,
-  week_of_stars,
+  cook, damage_message, meals, notes, open_quiet_tab, open_saved_tab, saving_warning, serve_monday,
+  serve_tuesday, standings, stock, week_of_stars,
 }
+import ../samples { changed, entry, save_of }
 
 with test_tabs
 
-const message = "Some saved progress couldn’t be read."
-const warning = "Your changes couldn't be saved on this device."
-
 test "a night that can't be read is announced until a move is saved, and erases no other's best" {
-  won = `{"night":2,"moves":{},"best":12000}`
-  damaged = `{"night":3,"moves":{"hinted":["titan"]}}`
-  tab = open_saved_tab(`{"entries":[` + "{won},{damaged}" + `]}`)
-  expect tab.is_visible(message)
+  damaged = save_of([entry(2, best: 12000), entry(3, hinted: "titan")])
+  tab = open_saved_tab(damaged)
+  expect tab.is_visible(damage_message)
   expect standings(tab)[1..3] == ["Everyone ate · USh 12,000", "Fresh stock"]
   cook(tab, "PA(TEN)T")
   tab.reload()
-  expect not tab.is_visible(message) and meals(tab) == ["PATENT"]
+  expect not tab.is_visible(damage_message) and meals(tab) == ["PATENT"]
   expect standings(tab)[1] == "Everyone ate · USh 12,000"
-  expect (tab.stored(:local, "ledger.unread") else "").contains(damaged)
+  expect tab.stored(:local, "ledger.unread") == damaged
 }
 
 test "whichever value in a save is damaged, the other nights keep their rolls and their best" {
   set_time_limit(120s)
-  monday = `{"night":1,"moves":{"rolls":[{"wrapper":"PAT","filling":"TEN","opening":2}]}}`
-  wednesday = `{"night":3,"moves":{},"best":14500}`
+  monday = entry(1, rolls: "PA(TEN)T")
+  tuesday = entry(2, rolls: "L(AT)ENT", hinted: "HEATER", has_closed_early: true, best: 12000)
+  wednesday = entry(3, best: 14500)
+  (name, value) = each(
+    ("last_night", "2"),
+    ("night", "2"),
+    ("wrapper", `"LENT"`),
+    ("filling", `"AT"`),
+    ("opening", "1"),
+    ("hinted", `["HEATER"]`),
+    ("has_closed_early", "true"),
+    ("best", "12000"),
+  )
 
-  // These are the last night played, and Tuesday's values.
-  var values: List<Text> = ["2", "2", `"LENT"`, `"AT"`, "1", `["HEATER"]`, "false", "12000"]
-  values[each(0..8)] = each("-1", "365", `"soon"`, "null", "[0]")
-  roll = "\{\"wrapper\":{values[2]},\"filling\":{values[3]},\"opening\":{values[4]}\}"
-  moves = "\{\"rolls\":[{roll}],\"hinted\":{values[5]},\"has_closed_early\":{values[6]}\}"
-  tuesday = "\{\"night\":{values[1]},\"moves\":{moves},\"best\":{values[7]}\}"
-  ledger = "\{\"last_night\":{values[0]},\"entries\":[{monday},{tuesday},{wednesday}]\}"
-
-  tab = open_blank_tab()
-  tab.store(:local, "ledger", ledger)
-  tab.visit("/?night=1")
+  wrong = each("-1", "365", `"soon"`, "null", "[0]")
+  save = save_of([monday, tuesday, wednesday], last_night: 2)
+  tab = open_saved_tab(changed(save, "\"{name}\":{value}", "\"{name}\":{wrong}"))
   expect stock(tab) == "LESS POT / IN ION"
   tab.click("Monday, week 1")
   expect tab.texts(css(".standing"))[2] == "Everyone ate · USh 14,500"
@@ -47,12 +47,12 @@ test "whichever value in a save is damaged, the other nights keep their rolls an
 
 test "a save that can't be read at all is announced, and the message can be dismissed" {
   tab = open_saved_tab(each("not JSON", "", "[]", `{"entries":7}`))
-  expect tab.is_visible(message)
+  expect tab.is_visible(damage_message)
   tab.click("Dismiss")
-  expect not tab.is_visible(message)
+  expect not tab.is_visible(damage_message)
   cook(tab, "PA(TEN)T")
   tab.reload()
-  expect not tab.is_visible(message) and meals(tab) == ["PATENT"]
+  expect not tab.is_visible(damage_message) and meals(tab) == ["PATENT"]
 }
 
 test "the stall stays open if its save is nonsense, or storage is full" {
@@ -65,28 +65,23 @@ test "the stall stays open if its save is nonsense, or storage is full" {
 }
 
 test "a save that breaks the rules opens with just its fair moves" {
-  patent = `{"wrapper":"PAT","filling":"TEN","opening":2}`
-  potent = `{"wrapper":"POT","filling":"TEN","opening":2}`
-  moves = `{"rolls":[` + "{patent},{potent}" + `],"hinted":["POINT","POINT","POINT","CHEAT"]}`
-  tab = open_tab("/")
-  tab.store(:local, "ledger", `{"entries":[{"night":1,"best":null,"moves":` + moves + `}]}`)
-  tab.reload()
+  monday = entry(1, rolls: "PA(TEN)T PO(TEN)T", hinted: "POINT POINT POINT CHEAT")
+  tab = open_saved_tab(save_of([monday]), address: "/")
   expect stock(tab) == "LESS POT / IN ION" and tab.texts(css(".hint")) == ["", "POINT"]
 }
 
 test "a saved note for nobody doesn't show, and one from another stock is used up" {
-  cheat = `{"wrapper":"CAT","filling":"HE","opening":1}`
-  saved = "[[-1,{cheat}],[1,{cheat}],[3,{cheat}]]"
-  tab = open_saved_tab(`{"entries":[{"night":1,"moves":{"notes":` + saved + `}}]}`)
+  monday = entry(1, notes: [(-1, "C(HE)AT"), (1, "C(HE)AT"), (3, "C(HE)AT")])
+  tab = open_saved_tab(save_of([monday]))
   expect notes(tab) == "Okello CHEAT Used up" and tab.is_disabled("Cook the plan")
 }
 
-test "a first visit brings no message" { expect not open_quiet_tab("/").is_visible(message) }
+test "a first visit brings no message" { expect not open_quiet_tab("/").is_visible(damage_message) }
 
 test "a save whose nights can all be read brings no message" {
-  entries = `"entries":[{"night":3,"moves":{"hinted":["TITAN"]},"best":14500}]`
-  tab = open_saved_tab("\{\"last_night\":{each(3, -3)},{entries}\}")
-  expect not tab.is_visible(message) and standings(tab)[2] == "Everyone ate · USh 14,500"
+  wednesday = entry(3, hinted: "TITAN", best: 14500)
+  tab = open_saved_tab(save_of([wednesday], last_night: each(3, -3)))
+  expect not tab.is_visible(damage_message) and standings(tab)[2] == "Everyone ate · USh 14,500"
 }
 
 test "the message fits a phone, and covers nothing that the cook needs" {
@@ -96,7 +91,7 @@ test "the message fits a phone, and covers nothing that the cook needs" {
   cook(tab, "PA(TEN)T")
   tab.click("Close early")
   tab.click("Show a way to serve everyone −2,000")
-  expect tab.is_visible(message) and not tab.overflows_horizontally(css("html"))
+  expect tab.is_visible(damage_message) and not tab.overflows_horizontally(css("html"))
 }
 
 fn win_two_nights() -> BrowserTab {
@@ -110,8 +105,7 @@ fn win_two_nights() -> BrowserTab {
 // Changes the first `right` in the save, and returns the text.
 fn miswrite(tab: BrowserTab, right: Str, wrong: Str, is_heard: Bool = false) -> Text {
   save = tab.stored(:local, "ledger") else panic("there's a save")
-  (front, some(back)) = save.cut_text(right) else panic("the save has that text")
-  damaged = "{front}{wrong}{back}"
+  damaged = changed(save, right, wrong)
   tab.store(:local, "ledger", damaged, is_heard: is_heard)
   damaged
 }
@@ -126,11 +120,11 @@ test "a save with no list of nights is announced, and its text is kept" {
   tab = win_two_nights()
   damaged = miswrite(tab, "entries", "entriez")
   tab.visit("/?night=5")
-  expect tab.is_visible(message) and standings(tab)[..2] == ["Fresh stock", "Fresh stock"]
+  expect tab.is_visible(damage_message) and standings(tab)[..2] == ["Fresh stock", "Fresh stock"]
   tab.click("Hint, Amina, for 500 shillings")
   hint = hints(tab)
   tab.reload()
-  expect not tab.is_visible(message) and is_in_browser(tab, damaged)
+  expect not tab.is_visible(damage_message) and is_in_browser(tab, damaged)
   expect hint != "" and hints(tab) == hint
 }
 
@@ -141,7 +135,7 @@ test "a night with a misspelled field is announced, and keeps the rest" {
   tab = win_two_nights()
   _ = miswrite(tab, right, wrong)
   tab.visit("/?night=1")
-  expect tab.is_visible(message) and meals(tab).size == eaten
+  expect tab.is_visible(damage_message) and meals(tab).size == eaten
   expect standings(tab)[..2] == [monday, "Everyone ate · USh 12,000"]
   expect week_of_stars(tab) == "★★☆☆☆☆☆"
 }
@@ -150,7 +144,7 @@ test "two wins open with no message, even if the last night played is misspelled
   tab = win_two_nights()
   _ = miswrite(tab, "last_night", each("last_night", "last_nighx"))
   tab.visit("/")
-  expect not tab.is_visible(message) and week_of_stars(tab) == "★★☆☆☆☆☆"
+  expect not tab.is_visible(damage_message) and week_of_stars(tab) == "★★☆☆☆☆☆"
 }
 
 const quota = 5 * 1024 * 1024
@@ -177,14 +171,14 @@ test "with no room to keep a damaged night's text, a move waits to be saved" {
   tab = win_two_nights()
   damaged = miswrite(tab, `"PAT"`, `"pAT"`)
   tab.visit("/?night=5")
-  expect tab.is_visible(message)
+  expect tab.is_visible(damage_message)
   leave_room(tab, least_room)
   tab.click("Hint, Amina, for 500 shillings")
   hint = hints(tab)
-  expect hint != "" and tab.is_visible(warning) and is_in_browser(tab, damaged)
+  expect hint != "" and tab.is_visible(saving_warning) and is_in_browser(tab, damaged)
   leave_room(tab, ample_room)
   cook(tab, "RE(WAR)D")
-  expect not tab.is_visible(warning)
+  expect not tab.is_visible(saving_warning)
   tab.reload()
   expect hints(tab) == hint and meals(tab) == ["REWARD"] and week_of_stars(tab) == "☆★☆☆-☆☆"
   expect is_in_browser(tab, damaged)
@@ -218,7 +212,7 @@ test "whatever the damage and the room, no move in either tab destroys a damaged
 
     if rng.below(2) == 0 {
       tab.reload()
-      expect tab.is_visible(message)
+      expect tab.is_visible(damage_message)
     }
 
     room = [least_room, least_room + rng.below(600), ample_room][rng.below(3)]
@@ -226,8 +220,8 @@ test "whatever the damage and the room, no move in either tab destroys a damaged
     before = tab.stored(:local, "ledger")
     close_or_open(tab)
     expect damaged.all(text => is_in_browser(tab, text))
-    if tab.stored(:local, "ledger") == before { expect tab.is_visible(warning) }
-    if room == ample_room { expect not tab.is_visible(warning) }
+    if tab.stored(:local, "ledger") == before { expect tab.is_visible(saving_warning) }
+    if room == ample_room { expect not tab.is_visible(saving_warning) }
   }
 }
 

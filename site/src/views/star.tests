@@ -4,6 +4,7 @@ import ../player {
   cook, is_perfect, meals, notes, open_quiet_tab, pencil, said, serve_monday, serve_tuesday,
   standings, stock, tonights_star, week_of_stars, why_no_star,
 }
+import ../samples { entry, save_of }
 
 with test_tabs
 
@@ -198,7 +199,7 @@ test "a second fatal roll doesn't give itself away by bringing the star back" {
 test "a fatal roll that another tab saved counts, even in a tab that slept through it" {
   tab = open_quiet_tab("/")
   cook(tab, "PA(TEN)T PO(IN)T")
-  save = `{"entries":[{"night":1,"moves":{"has_had_fatal_roll":true}}]}`
+  save = save_of([entry(1, has_had_fatal_roll: true)])
   tab.store(:local, "ledger", save, is_heard: false)
   cook(tab, "L(ION)ESS")
   wait(2s)
