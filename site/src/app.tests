@@ -1,6 +1,6 @@
 import test_tabs { css, open_blank_tab, open_tab, role, wait }
 import ./keys
-import ./player { cook, open_quiet_tab, said, stock }
+import ./player { cook, fill_pan, meals, notes, open_quiet_tab, said, stock, stork }
 
 with test_tabs
 
@@ -36,7 +36,17 @@ test "a word that nobody ordered uses up its ingredients" {
   cook(tab, "PA(IN)T")
   expect said(tab) == "PAINT is a word, but nobody’s waiting for it. The stork gets it."
   expect stock(tab) == "LESS POT / ION TEN"
-  expect tab.attribute(css(".stork"), "aria-label") == "A marabou stork that has eaten 1 roll"
+  expect stork(tab) == "A marabou stork that has eaten 1 roll"
+}
+
+test "the stork counts its rolls, and going back takes them away" {
+  tab = open_quiet_tab("/")
+  expect stork(tab) == "A marabou stork that has eaten 0 rolls"
+  cook(tab, "LES(ION)S PA(IN)T")
+  expect stork(tab) == "A marabou stork that has eaten 2 rolls"
+  wait(2s)
+  tab.click("Go back to before roll 1")
+  expect stork(tab) == "A marabou stork that has eaten 0 rolls"
 }
 
 test "changing the wrapper forgets where it was open, and picking twice puts a thing back" {
@@ -125,6 +135,16 @@ test "reading the rules leaves the pan as it was" {
   expect tab.has_text(css("dialog"), "Each ingredient is used once.")
   tab.press("escape")
   expect tab.count(css("dialog")) == 0 and said(tab) == "Now pick an omelet to go inside."
+}
+
+test "the shortcuts do nothing while a dialog is open" {
+  tab = open_quiet_tab("/")
+  fill_pan(tab, "PA(TEN)T")
+  tab.click(each("How to play", "Monday, week 1"))
+  for key in ["r", "1", "left"] { tab.press(key) }
+  tab.click("Back to the stall")
+  expect stock(tab) == "LESS PAT POT / IN ION TEN" and meals(tab) == [] and notes(tab) == ""
+  expect said(tab) == "That spells PATENT. Is it what someone wants?"
 }
 
 test "the rules say what help costs" {

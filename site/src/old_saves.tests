@@ -4,7 +4,7 @@ import test_tabs { css, wait }
 import ./helpers { winning_tuesday }
 import ./player {
   cook, damage_message, is_perfect, meals, notes, open_quiet_tab, open_saved_tab, serve_monday,
-  serve_tuesday, standings, stock, week_of_stars,
+  serve_tuesday, standings, stock, week_of_stars, why_no_star,
 }
 import ./samples { changed, save_of }
 
@@ -71,6 +71,21 @@ test "a save from before stars is judged by the rolls that it holds" {
   serve_tuesday(tab)
   expect tab.is_visible("You took USh 12,000 of a possible 12,000.") and not is_perfect(tab)
   expect week_of_stars(tab) == "★-☆☆☆☆☆"
+}
+
+test "a save from before stars can still earn one, unless a fatal roll has shut the stall" {
+  monday = `{"night":1,"moves":{"rolls":[{"wrapper":"PAT","filling":"TEN","opening":2}],"hinted":[],"has_closed_early":false}}`
+  tuesday = `{"night":2,"moves":{"rolls":[{"wrapper":"HER","filling":"ATE","opening":2},{"wrapper":"PER","filling":"ITCH","opening":1},{"wrapper":"LENT","filling":"AT","opening":1}],"hinted":[],"has_closed_early":false}}`
+  tab = open_saved_tab(old_save([monday, tuesday]))
+  expect not tab.is_visible(damage_message) and week_of_stars(tab) == "☆-☆☆☆☆☆"
+  cook(tab, "L(ION)ESS PO(IN)T")
+  wait(2s)
+  expect is_perfect(tab)
+  tab.click("Open on Tuesday")
+  tab.click("Go back to before roll 1")
+  serve_tuesday(tab)
+  expect tab.texts(css(".takings")) == ["USh 12,000"]
+  expect why_no_star(tab) == "No star: an earlier roll ran the stock short."
 }
 
 test "an old win has its star without being opened, unless it had a hint or was started over" {

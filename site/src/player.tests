@@ -60,6 +60,8 @@ pub fn said(tab: BrowserTab) -> Text { tab.texts(css(".say")).join("") }
 
 pub fn meals(tab: BrowserTab) -> List<Text> { tab.texts(css(".meal")) }
 
+pub fn stork(tab: BrowserTab) -> Text? { tab.attribute(css(".stork"), "aria-label") }
+
 pub fn stock(tab: BrowserTab) -> Text {
   wrappers = tab.texts(css(".chapati:not([disabled])")).join(" ")
   fillings = tab.texts(css(".omelet:not([disabled])")).join(" ")

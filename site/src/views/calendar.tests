@@ -1,6 +1,6 @@
 import test_tabs { BrowserTab, css, open_tab, wait }
 import ../nights
-import ../player { cook, open_quiet_tab, stock }
+import ../player { cook, meals, open_quiet_tab, standings, stock }
 
 with test_tabs
 
@@ -76,6 +76,20 @@ test "a link wins over the night that was played last" {
   tab.click("Close early")
   tab.visit("/?night=40")
   expect tab.is_visible("Friday, week 6")
+}
+
+test "the plain address opens the night last played or chosen, and not one that a link showed" {
+  tab = open_quiet_tab("/?night=2")
+  cook(tab, "L(AT)ENT")
+  tab.visit("/?night=3")
+  tab.visit("/")
+  expect meals(tab) == ["LATENT"]
+  tab.click("Tuesday, week 1")
+  tab.click(css(".day b", text: "Friday"))
+  tab.visit("/")
+  expect tab.is_visible("Friday, week 1")
+  week = standings(tab)
+  expect week[1] == "Started" and week[4] == "Fresh stock"
 }
 
 type Stage = untouched | cooking | just_won | closed_early | lost

@@ -1,6 +1,6 @@
 import test_tabs { css, open_tab, wait }
 import ../helpers { winning_monday, winning_tuesday }
-import ../player { cook, open_quiet_tab, said, serve_monday, standings, stock }
+import ../player { cook, open_quiet_tab, said, serve_monday, standings, stock, stork }
 import ../samples { entry, save_of }
 
 with test_tabs
@@ -146,7 +146,7 @@ test "the list numbers the rolls as the verdict does, and the stork counts only 
   wait(2s)
   expect tab.has_text(css(".verdict"), "Roll 2, TEN in POT,")
   expect tab.texts(css(".fatal .turn, .fatal .recipe")) == ["2", "TEN in POT"]
-  expect tab.attribute(css(".stork"), "aria-label") == "A marabou stork that has eaten 1 roll"
+  expect stork(tab) == "A marabou stork that has eaten 1 roll"
 }
 
 test "a solution is offered when one customer is left, and no roll is to blame" {

@@ -55,6 +55,25 @@ test "a save that can't be read at all is announced, and the message can be dism
   expect not tab.is_visible(damage_message) and meals(tab) == ["PATENT"]
 }
 
+test "the message returns until a move is saved, and each damaged text gets a key of its own" {
+  first = open_saved_tab("first")
+  expect first.is_visible(damage_message)
+  first.click("Dismiss")
+  first.reload()
+  expect first.is_visible(damage_message)
+  cook(first, "PA(TEN)T")
+  expect first.is_visible(damage_message)
+  first.reload()
+  expect not first.is_visible(damage_message) and meals(first) == ["PATENT"]
+  first.close()
+
+  second = open_saved_tab("second")
+  expect second.is_visible(damage_message) and meals(second) == []
+  cook(second, "PO(IN)T")
+  expect second.stored(:local, "ledger.unread") == "first"
+  expect second.stored(:local, "ledger.unread.2") == "second"
+}
+
 test "the stall stays open if its save is nonsense, or storage is full" {
   tab = open_tab("/")
   tab.store(:local, "ledger", `{"last_night": -3}`)

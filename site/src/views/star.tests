@@ -178,6 +178,21 @@ test "when a roll closes the stall, the star stays as it was until the review ap
   }
 }
 
+test "leaving in the pause before a review loses the star, and the review waits on its night" {
+  tab = open_quiet_tab("/?night=2")
+  cook(tab, "HE(ATE)R P(ITCH)ER L(AT)ENT")
+  tab.click("Tuesday, week 1")
+  expect tab.count(css(".closing")) == 0
+  tab.click(css(".day b", text: "Monday"))
+  wait(2s)
+  expect stock(tab) == "LESS PAT POT / IN ION TEN" and tab.count(css(".closing")) == 0
+  expect standings(tab)[1] == "Started" and week_of_stars(tab) == "☆-☆☆☆☆☆"
+  tab.click("Monday, week 1")
+  tab.click(css(".day b", text: "Tuesday"))
+  expect tab.is_visible("1 customer went hungry")
+  expect tab.has_text(css(".verdict"), "Roll 1, ATE in HER,")
+}
+
 test "a hint doesn't wait for the last roll to be admired" {
   tab = open_quiet_tab("/")
   cook(tab, "PA(TEN)T")

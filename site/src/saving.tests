@@ -1,8 +1,43 @@
+// What the page saves, and how it copes with full storage and other tabs.
 import test_tabs { css, open_tab, role }
-import ./player { cook, meals, open_quiet_tab, saving_warning, serve_monday, standings }
+import ./player {
+  cook, damage_message, meals, notes, open_quiet_tab, open_saved_tab, pencil, saving_warning,
+  serve_monday, standings, tonights_star,
+}
 import ./samples { entry, save_of }
 
 with test_tabs
+
+test "a night is saved as exactly this text, and comes back from it" {
+  save = `{"last_night":2,"entries":[{"night":2,"moves":{"rolls":[{"wrapper":"HER","filling":"ATE","opening":2}],"hinted":["LATENT"],"has_closed_early":true,"notes":[[3,{"wrapper":"MANE","filling":"ATE","opening":3}]],"has_had_fatal_roll":true},"has_star":false,"has_reviewed_fatal_roll":true}]}`
+  played = open_quiet_tab("/?night=2")
+  pencil(played, "MAN(ATE)E", "Akello")
+  played.click("Hint, Musa, for 500 shillings")
+  cook(played, "HE(ATE)R")
+  played.click("Close early")
+  expect played.stored(:local, "ledger") == save
+  played.close()
+
+  tab = open_saved_tab(save, address: "/")
+  expect tab.is_visible("Tuesday, week 1") and not tab.is_visible(damage_message)
+  expect tonights_star(tab) == "-" and tab.has_text(css(".verdict"), "Roll 1, ATE in HER,")
+  expect tab.texts(css("summary")) == ["Show a way to serve everyone −2,500"]
+  tab.click("Go back to before roll 1")
+  expect notes(tab) == "Akello MANATEE" and tab.texts(css(".hint")) == ["", "", "L····T", ""]
+}
+
+test "a solution that full storage couldn't save is shown, and a reload forgets it" {
+  tab = open_quiet_tab("/")
+  tab.click("Close early")
+  expect tab.is_visible("The pan stayed empty.")
+  tab.set_storage_full(true)
+  tab.click("Show a way to serve everyone −3,000")
+  expect tab.texts(css("details .rolled")) == ["PATENT", "LIONESS", "POINT"]
+  expect tab.is_visible(saving_warning) and tonights_star(tab) == "-"
+  tab.reload()
+  expect tab.texts(css("summary, details .rolled")) == ["Show a way to serve everyone −3,000"]
+  expect tonights_star(tab) == "☆"
+}
 
 test "once there's room, a move saves the night before too" {
   tab = open_quiet_tab("/")
