@@ -1,5 +1,6 @@
 import ./keys
 import ./play
+import ./saving
 import ./views/closing { Closing }
 import ./views/counter { Counter }
 import ./views/damage { DamageNotice }
@@ -13,7 +14,7 @@ view Page() {
     <div class="scene">
       <Skyline/>
       <Masthead/>
-      if play.shows_damage { <DamageNotice/> }
+      if saving.shows_damage { <DamageNotice/> }
       <div class="street">
         <Queue/>
         <Stork meals={play.game.servings().count(serving => serving.eater is none)}/>

@@ -87,31 +87,6 @@ test "hints give the ends and then the word, and come out of that customer's tip
   expect tab.is_visible("You took USh 7,500 of a possible 9,000.")
 }
 
-test "a reload keeps the rolls, the hints and a closed stall" {
-  tab = open_tab("/")
-  cook(tab, "PA(TEN)T")
-  tab.reload()
-  expect stock(tab) == "LESS POT / IN ION"
-  tab.click("Hint, Okello, for 500 shillings")
-  tab.reload()
-  expect tab.texts(css(".hint")) == ["L·····S", ""]
-  tab.click("Close early")
-  tab.reload()
-  expect tab.is_visible("2 customers went hungry")
-}
-
-test "two tabs can't both use one ingredient" {
-  first = open_tab("/")
-  second = open_tab("/")
-  second.click("POT chapati")
-  second.click("TEN omelet")
-  second.click("Open between PO and T")
-  cook(first, "PA(TEN)T")
-  expect stock(second) == "LESS POT / IN ION" and second.is_disabled("Roll it")
-  cook(second, "PO(IN)T")
-  expect stock(first) == "LESS / ION"
-}
-
 test "the arrows move the filling but never out of the wrapper, R rolls, and Escape puts back" {
   tab = open_tab("/")
   tab.press("r")
@@ -221,16 +196,6 @@ test "a double click buys one hint" {
   tab = open_tab("/")
   tab.double_click("Hint, Okello, for 500 shillings")
   expect tab.texts(css(".hint")) == ["", "L·····S", ""]
-}
-
-test "a reload stays on this tab's night, though another tab has played since" {
-  tab = open_quiet_tab("/")
-  cook(tab, "PA(TEN)T")
-  tab.click("POT chapati")
-  cook(open_tab("/?night=2"), "L(AT)ENT")
-  expect tab.is_focused("POT chapati") and said(tab) == "Now pick an omelet to go inside."
-  tab.reload()
-  expect stock(tab) == "LESS POT / IN ION"
 }
 
 test "an arrow key after the last roll doesn't ask for another" {

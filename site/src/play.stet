@@ -1,34 +1,15 @@
-// The page's state, and everything that the player can do to it.
+// Tonight's game, and everything that the player can do to it.
 import router
-import storage
 import ./game { Game, Moves, Serving, Tally }
-import ./ledger { Ledger, Star, read_ledger, read_undamaged }
+import ./ledger { Star }
 import ./nights { Night }
 import ./pan { Pan }
 import ./roll { Roll, Word }
+import ./save_slot
+import ./saving { saved_game }
 import ./sound
 
 pub type Outcome = made(Serving) | undone(Roll) | cooked(Tally)
-
-const save_key = "ledger"
-
-// A slot keeps a copy of text that it can't read, or else refuses to save over it. So the slot
-// reads only an undamaged save, and the page reads what it can of any other.
-live saved = storage.slot(save_key, Ledger(), from_text: read_undamaged)
-pub var shows_damage = @saved.is_unreadable
-
-// What storage has. A slot stops following that once a save has failed, so the page does it itself.
-var stored = stored_ledger()
-live other_tabs = storage.watch(save_key, on.outside_change: follow_other_tab())
-
-// The nights that this tab has played since a save last worked.
-var unsaved = Ledger()
-
-pub live ledger = {
-  var all = @stored
-  all.merge(@unsaved)
-  all
-}
 
 pub var game = saved_game(night_on_load())
 pub live stall = @game.evening.stall()
@@ -44,6 +25,8 @@ pub var shows_solution = false
 
 var star_before_roll: Star? = none
 
+live other_tabs = save_slot.watch(on.outside_change: follow_other_tab())
+
 // The solution never shows unpaid, and isn't left open for the next review.
 tested claim if @shows_solution { @is_reviewing and @game.solution_price() == 0 }
 
@@ -51,10 +34,7 @@ tested claim if @shows_solution { @is_reviewing and @game.solution_price() == 0 
 tested claim if @is_reviewing and @game.has_fed_everyone() { star(@game.night) != :empty }
 
 // Every move is in the ledger, even after a save has failed. The last case is for a stale save.
-tested claim @ledger.moves(@game.night) == @game.moves() or saved_game(@game.night) == @game
-
-// Nothing waits to be saved unless the latest try failed.
-tested claim if not @saved.has_failed { @unsaved == Ledger() }
+tested claim saving.ledger.moves(@game.night) == @game.moves() or saved_game(@game.night) == @game
 
 // A reload would open the night that's showing, whatever other tabs have played.
 tested claim night_on_load() == @game.night
@@ -65,12 +45,10 @@ tested claim if @pan.filling is some(word) { @stall.fillings.has(word) }
 
 // A roll that closes the stall is saved at once, but the star that it costs waits for the review.
 pub fn star(night: Night) -> Star? {
-  if @ledger.star(night) is some(standing) { return standing }
+  if saving.ledger.star(night) is some(standing) { return standing }
   awaits_review = night == @game.night and @game.is_closed() and not @is_reviewing
   if awaits_review { @star_before_roll } else { none }
 }
-
-pub fn dismiss_damage() { @shows_damage = false }
 
 pub fn pick_wrapper(word: Word) {
   if @game.is_closed() { return }
@@ -119,8 +97,8 @@ pub fn cook_plan() {
 }
 
 fn finish_rolling(has_served: Bool) {
-  @star_before_roll = @ledger.star(@game.night)
-  save()
+  @star_before_roll = saving.ledger.star(@game.night)
+  record_move()
   sound.play(tune_for(has_served))
   admire_roll()
 }
@@ -139,13 +117,13 @@ action admire_roll() {
 pub fn pencil(place: Int) {
   roll = @pan.roll() else return
   if not @game.pencil(place, roll) { return }
-  save()
+  record_move()
   wipe_worktop()
 }
 
 pub fn rub_out(place: Int) {
   @game.rub_out(place)
-  save()
+  record_move()
 }
 
 pub fn choose_note(place: Int) {
@@ -157,12 +135,12 @@ pub fn choose_note(place: Int) {
 
 pub fn ask_for_hint(order: Word) {
   @game.ask_for_hint(order)
-  save()
+  record_move()
 }
 
 pub fn close_early() {
   @game.close_early()
-  save()
+  record_move()
   wipe_worktop()
 }
 
@@ -170,36 +148,28 @@ pub fn toggle_solution() {
   @shows_solution = not @shows_solution
   if @shows_solution {
     @game.pay_for_solution()
-    save()
+    record_move()
   }
 }
 
 pub fn take_back_mistake() {
   @game.take_back_mistake()
-  save()
+  record_move()
   wipe_worktop()
 }
 
 pub fn start_over() {
   @game.start_over()
-  save()
+  record_move()
   wipe_worktop()
 }
 
 pub fn go_to(night: Night) {
-  read_storage()
-  @game = saved_game(night)
-  write_storage()
+  @game = saving.open_night(night)
   wipe_worktop()
   put_night_in_address()
   Window.scroll_to("top")
 }
-
-fn put_night_in_address() { router.replace("?night={@game.night}") }
-
-fn night_on_load() -> Night { linked_night() else @stored.last_night }
-
-fn linked_night() -> Night? { Night.of(try (try router.query("night")).to_int()) }
 
 fn wipe_worktop() {
   admire_roll.stop()
@@ -208,56 +178,31 @@ fn wipe_worktop() {
   @shows_solution = false
 }
 
-fn saved_game(night: Night) -> Game { Game.resume(night, @ledger.moves(night)) }
+fn record_move() {
+  saving.catch_up(@game.night)
+  take_on_saved_past()
+  saving.record(@game)
+}
 
-fn save() {
-  // A tab that was asleep may not have heard of another's save, or of its hints and fatal rolls.
-  read_storage()
-
-  // An old save's star or fatal roll is only in its rolls, which this move is about to replace.
-  if @ledger.is_unjudged(@game.night) { @unsaved.record(saved_game(@game.night)) }
-  moves = @game.moves().with_past_of(@ledger.moves(@game.night))
+// The hints and fatal roll that the ledger has for tonight count, though this game didn't see them.
+fn take_on_saved_past() {
+  moves = @game.moves().with_past_of(saving.ledger.moves(@game.night))
   if moves != @game.moves() { @game = Game.resume(@game.night, moves) }
-  @unsaved.record(@game)
-  write_storage()
-}
-
-fn stored_ledger() -> Ledger {
-  if not @saved.has_failed and not @saved.is_unreadable { return @saved.value }
-  if read_ledger(Storage.get(:local, save_key) else "") is some(readable) { return readable }
-
-  // Unless its own save has failed, the slot still has the last one that it could read.
-  if @saved.has_failed { Ledger() } else { @saved.value }
-}
-
-fn read_storage() {
-  @saved.read_again()
-  @stored = stored_ledger()
-}
-
-fn write_storage() {
-  var latest = copy @ledger
-  latest.visit(@game.night)
-
-  // A slot skips a value that it already has, even if damaged text has since taken its place.
-  if @saved.is_unreadable and @saved.value == latest { @saved.set(@stored) }
-  @saved.set(latest)
-  if not @saved.has_failed { @unsaved = Ledger() }
-  read_storage()
-
-  // Every slot shares one warning, which stays until they've all been saved.
-  sound.save_if_unsaved()
 }
 
 fn follow_other_tab() {
-  read_storage()
-
   // The other tab's night is now the last one played, and a reload mustn't jump to it.
   if night_on_load() != @game.night { put_night_in_address() }
   before = @game.moves()
-  if @ledger.moves(@game.night) == before { return }
+  if saving.ledger.moves(@game.night) == before { return }
   @game = saved_game(@game.night)
 
   // If the only news is of a fatal roll, emptying the pan would give it away.
   if @game.moves() != Moves { ..before, has_had_fatal_roll: true } { wipe_worktop() }
 }
+
+fn put_night_in_address() { router.replace("?night={@game.night}") }
+
+fn night_on_load() -> Night { linked_night() else saving.ledger.last_night }
+
+fn linked_night() -> Night? { Night.of(try (try router.query("night")).to_int()) }

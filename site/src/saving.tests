@@ -1,8 +1,8 @@
 // What the page saves, and how it copes with full storage and other tabs.
 import test_tabs { css, open_tab, role }
 import ./player {
-  cook, damage_message, meals, notes, open_quiet_tab, open_saved_tab, pencil, saving_warning,
-  serve_monday, standings, tonights_star,
+  cook, damage_message, meals, notes, open_quiet_tab, open_saved_tab, pencil, said, saving_warning,
+  serve_monday, standings, stock, tonights_star,
 }
 import ./samples { entry, save_of }
 
@@ -24,6 +24,41 @@ test "a night is saved as exactly this text, and comes back from it" {
   expect tab.texts(css("summary")) == ["Show a way to serve everyone −2,500"]
   tab.click("Go back to before roll 1")
   expect notes(tab) == "Akello MANATEE" and tab.texts(css(".hint")) == ["", "", "L····T", ""]
+}
+
+test "a reload keeps the rolls, the hints and a closed stall" {
+  tab = open_tab("/")
+  cook(tab, "PA(TEN)T")
+  tab.reload()
+  expect stock(tab) == "LESS POT / IN ION"
+  tab.click("Hint, Okello, for 500 shillings")
+  tab.reload()
+  expect tab.texts(css(".hint")) == ["L·····S", ""]
+  tab.click("Close early")
+  tab.reload()
+  expect tab.is_visible("2 customers went hungry")
+}
+
+test "a reload stays on this tab's night, though another tab has played since" {
+  tab = open_quiet_tab("/")
+  cook(tab, "PA(TEN)T")
+  tab.click("POT chapati")
+  cook(open_tab("/?night=2"), "L(AT)ENT")
+  expect tab.is_focused("POT chapati") and said(tab) == "Now pick an omelet to go inside."
+  tab.reload()
+  expect stock(tab) == "LESS POT / IN ION"
+}
+
+test "two tabs can't both use one ingredient" {
+  first = open_tab("/")
+  second = open_tab("/")
+  second.click("POT chapati")
+  second.click("TEN omelet")
+  second.click("Open between PO and T")
+  cook(first, "PA(TEN)T")
+  expect stock(second) == "LESS POT / IN ION" and second.is_disabled("Roll it")
+  cook(second, "PO(IN)T")
+  expect stock(first) == "LESS / ION"
 }
 
 test "a solution that full storage couldn't save is shown, and a reload forgets it" {

@@ -3,6 +3,7 @@ import icons { Icon }
 import widgets/dialog
 import ../nights { Night }
 import ../play
+import ../saving
 import ./star { NightStar }
 
 pub view Calendar(on.close) {
@@ -58,9 +59,9 @@ pub view Calendar(on.close) {
 }
 
 view Standing(night: Night) {
-  if play.ledger.best(night) is some(best) {
+  if saving.ledger.best(night) is some(best) {
     <span class="standing success">"Everyone ate · USh {best.with_commas()}"</span>
-  } else if play.ledger.moves(night).rolls.is_empty() {
+  } else if saving.ledger.moves(night).rolls.is_empty() {
     <span class="standing muted">"Fresh stock"</span>
   } else {
     <span class="standing warning">"Started"</span>
