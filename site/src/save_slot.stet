@@ -1,6 +1,7 @@
 // The ledger that's in the browser's storage. All that works around Stet's slot is in this file.
 import storage
-import ./ledger { Ledger, read_ledger, read_undamaged }
+import ./ledger { Ledger }
+import ./save_text { read_ledger, read_undamaged }
 
 const key = "ledger"
 

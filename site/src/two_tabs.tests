@@ -1,9 +1,10 @@
 // Two tabs play Monday and Tuesday while storage fills and empties, beside a model of the rules.
 import test_tabs { BrowserTab, css, role, wait }
 import ./helpers { rolled }
-import ./ledger { Ledger, read_ledger }
+import ./ledger { Ledger }
 import ./people { person_at }
 import ./player { cook, is_perfect, meals, open_quiet_tab, pencil, tonights_star, why_no_star }
+import ./save_text { read_ledger }
 
 with test_tabs
 
@@ -213,7 +214,7 @@ fn expect_stored(tab: BrowserTab, stored: Book) {
     expect moves.rolls == if standing.holds_blunder { [rolled(day.blunder)] } else { served }
     expect moves.notes.size == if standing.has_note { 1 } else { 0 }
     expect moves.has_had_fatal_roll == standing.has_blundered
-    expect save.has_star(day.night) == standing.has_star
+    expect save.has_star_on_record(day.night) == standing.has_star
     expect (save.best(day.night) else 0) == standing.best
     for place, text in day.rolls {
       expect moves.hinted.count(order => order == rolled(text).word()) == standing.hints[place]
