@@ -40,7 +40,7 @@ pub fn Entry.was_fatal_roll_reviewed(self) -> Bool {
   // An older save doesn't record reviews, but a fatal roll has had one if the stall is closed, or
   // if the roll has been taken back.
   game = @replay()
-  game.moves().has_had_fatal_roll and (game.is_closed() or game.evening.first_fatal_roll() is none)
+  game.moves.has_had_fatal_roll and (game.is_closed() or game.evening.first_fatal_roll() is none)
 }
 
 fn Entry.replay(self) -> Game { Game.resume(@night, @moves) }

@@ -18,9 +18,12 @@ pub data Tally { served: Int = 0, wasted: Int = 0, undone: Int = 0 }
 // All that the player has done, which is enough to rebuild a game.
 pub data Moves {
   rolls: List<Roll> = [],
+  // An order is here once for each hint that its customer has given.
   hinted: List<Word> = [],
   has_closed_early: Bool = false,
+  // What's pencilled for each place in the queue, whether or not it shows.
   notes: Map<Int, Roll> = Map(),
+  // This outlasts the roll itself, and nothing may show it before the review.
   has_had_fatal_roll: Bool = false,
 }
 
@@ -61,38 +64,37 @@ pub spec fn Moves.has_past_of(self, other: Moves) -> Bool {
     and (@has_had_fatal_roll or not other.has_had_fatal_roll)
 }
 
+// The night and the moves settle the whole game. So a move begins by claiming which fields of
+// `moves` it may change, and all else stays as it was.
 pub type Game {
   pub readonly night: Night,
+  pub readonly moves: Moves,
   pub readonly evening: Evening,
-  // An order is here once for each hint that its customer has given.
-  hinted: List<Word> = [],
-  has_closed_early: Bool = false,
-  // What's pencilled for each place in the queue, whether or not it shows.
-  notes: Map<Int, Roll> = Map(),
-  // This outlasts the roll itself, and nothing may show it before the review.
-  has_had_fatal_roll: Bool = false,
 }
   // The stock is the night's own, so a save needs only the night's number.
   claim @evening.start == nights.stall_for(@night)
+  claim every method { @has_same_night_as(old self) }
+  // The evening follows the moves' rolls, and holds them to the four rules.
+  claim @evening.rolls == @moves.rolls
   // No roll was made once the evening was over.
   claim every count in 0..@evening.rolls.size {
     @evening.start.can_serve_another(@evening.rolls[..count])
   }
   // Only tonight's customers give hints, and none gives too many.
-  claim every order in @hinted {
-    @evening.start.orders.has(order) and @hinted.count(word => word == order) <= max_hints
+  claim every order in @moves.hinted {
+    @evening.start.orders.has(order) and @moves.hinted.count(word => word == order) <= max_hints
   }
   // No fatal roll goes unnoticed.
-  claim @has_had_fatal_roll or @evening.start.can_finish(@evening.rolls)
+  claim @moves.has_had_fatal_roll or @evening.start.can_finish(@evening.rolls)
   // No move gives back a hint that was paid for, or forgives a fatal roll.
-  claim every method { @moves().has_past_of(old @moves()) }
+  claim every method { @moves.has_past_of(old @moves) }
 
 pub fn Game.new(night: Night) -> Game {
   claim result.night == night and result.evening.start == nights.stall_for(night)
-  claim result.evening.rolls.is_empty() and result.hinted.is_empty() and not result.has_closed_early
-  claim result.notes.is_empty() and not result.has_had_fatal_roll
+  claim identical(result.moves, Moves {})
 
-  Game { night, evening: Evening.open(nights.stall_for(night)) else panic("every night can open") }
+  evening = Evening.open(nights.stall_for(night)) else panic("every night can open")
+  Game { night, moves: Moves {}, evening }
 }
 
 // Saved moves are played again through the rules, so those of a stale or edited save are dropped.
@@ -104,18 +106,19 @@ pub fn Game.resume(night: Night, moves: Moves) -> Game {
 
   claim result.night == night
 
+  // The rolls, hints and closing are replayed below. The other fields can break no rule.
   var game = Game(night)
-  game.has_had_fatal_roll = moves.has_had_fatal_roll
+  game.moves = Moves { ..moves, rolls: [], hinted: [], has_closed_early: false }
   for count, order in moves.hinted {
     invariant every saved: Game {
-      if saved.is_saved_as(night, moves) { game.hinted == saved.hinted[..count] }
+      if saved.is_saved_as(night, moves) { game.moves.hinted == saved.moves.hinted[..count] }
     }
 
     // Hints are replayed before any roll, so everyone is still waiting, and none is refused.
     prove every saved: Game {
       if saved.is_saved_as(night, moves) { game.would_give_hint(order) }
     } by {
-      prove saved.hinted == game.hinted + [order] + saved.hinted[count + 1..]
+      prove saved.moves.hinted == game.moves.hinted + [order] + saved.moves.hinted[count + 1..]
       prove game.evening.start.orders.has(order) and saved.hints_for(order) <= max_hints
       prove game.evening.start.can_serve_another(game.evening.rolls)
     }
@@ -126,9 +129,9 @@ pub fn Game.resume(night: Night, moves: Moves) -> Game {
   for count, roll in moves.rolls {
     invariant every saved: Game {
       if saved.is_saved_as(night, moves) {
-        game.hinted == saved.hinted
+        game.moves.hinted == saved.moves.hinted
           and game.evening.rolls == saved.evening.rolls[..count]
-          and game.has_had_fatal_roll == saved.has_had_fatal_roll
+          and game.moves.has_had_fatal_roll == saved.moves.has_had_fatal_roll
       }
     }
 
@@ -138,21 +141,16 @@ pub fn Game.resume(night: Night, moves: Moves) -> Game {
   }
 
   if moves.has_closed_early { game.close_early() }
-  game.notes = moves.notes
   game
 }
 
-pub fn Game.moves(self) -> Moves {
-  Moves {
-    rolls: @evening.rolls,
-    hinted: @hinted,
-    has_closed_early: @has_closed_early,
-    notes: @notes,
-    has_had_fatal_roll: @has_had_fatal_roll,
-  }
-}
-
 pub fn Game.make(edit self, roll: Roll) -> Bool {
+  claim identical(@moves, Moves {
+    ..old @moves,
+    rolls: @moves.rolls,
+    has_had_fatal_roll: @moves.has_had_fatal_roll,
+  })
+
   spec is_stocked = old @evening.start.has_stock_for(roll)
   spec is_unused = every earlier in old @evening.rolls { not roll.competes_with(earlier) }
   claim result == (not old @is_closed() and is_stocked and is_unused and is_listed(roll.word()))
@@ -162,53 +160,48 @@ pub fn Game.make(edit self, roll: Roll) -> Bool {
     identical(self, old self)
   }
 
-  claim @has_same_night_as(old self)
-    and @hinted == old @hinted
-    and @has_closed_early == old @has_closed_early
-
-  claim identical(@notes, old @notes)
-  claim @has_had_fatal_roll
-    == (old @has_had_fatal_roll or not @evening.start.can_finish(@evening.rolls))
+  claim @moves.has_had_fatal_roll
+    == (old @moves.has_had_fatal_roll or not @evening.start.can_finish(@evening.rolls))
 
   if @is_closed() or not @evening.make(roll) { return false }
-  @has_had_fatal_roll = @has_had_fatal_roll or @evening.start.plan_after(@evening.rolls) is none
+  @moves.rolls.push(roll)
+  @moves.has_had_fatal_roll =
+    @moves.has_had_fatal_roll or @evening.start.plan_after(@evening.rolls) is none
   true
 }
 
 pub fn Game.ask_for_hint(edit self, order: Word) {
-  claim @hinted == if old @would_give_hint(order) { old @hinted + [order] } else { old @hinted }
-  claim @night == old @night
-    and @evening == old @evening
-    and @has_closed_early == old @has_closed_early
-    and @has_had_fatal_roll == old @has_had_fatal_roll
-    and identical(@notes, old @notes)
+  claim identical(@moves, Moves { ..old @moves, hinted: @moves.hinted })
+  claim @moves.hinted
+    == if old @would_give_hint(order) { old @moves.hinted + [order] } else { old @moves.hinted }
 
   if not @is_closed() and @customers().any(it => it.order == order and it.can_hint()) {
-    @hinted.push(order)
+    @moves.hinted.push(order)
   }
 }
 
 // Any roll can be pencilled for anyone who's waiting, and only their note changes.
 pub fn Game.pencil(edit self, place: Int, roll: Roll) -> Bool {
-  claim result == (old self).is_waiting_at(place)
-  claim if result { @notes.get(place) == roll } else { identical(self, old self) }
   claim @differs_only_in_note(old self, place) and @takings() == old @takings()
+  claim result == (old self).is_waiting_at(place)
+  claim if result { @moves.notes.get(place) == roll } else { identical(self, old self) }
 
   if not @is_waiting_at(place) { return false }
-  @notes[place] = roll
+  @moves.notes[place] = roll
   true
 }
 
 pub fn Game.rub_out(edit self, place: Int) {
-  claim not @notes.has(place) and @differs_only_in_note(old self, place)
+  claim @differs_only_in_note(old self, place) and not @moves.notes.has(place)
 
-  _ = @notes.swap_remove(place)
+  _ = @moves.notes.swap_remove(place)
 }
 
 // A note shows just while its customer is waiting at an open stall.
 pub fn Game.plan(self) -> Plan {
   claim every note: Note {
-    result.notes.has(note) == (@is_waiting_at(note.place) and @notes.get(note.place) == note.roll)
+    result.notes.has(note)
+      == (@is_waiting_at(note.place) and @moves.notes.get(note.place) == note.roll)
   }
 
   claim every at in 1..result.notes.size { result.notes[at - 1].place < result.notes[at].place }
@@ -221,10 +214,10 @@ pub fn Game.plan(self) -> Plan {
       notes.has(note)
         == (note.place < place
           and @is_waiting_at(note.place)
-          and @notes.get(note.place) == note.roll)
+          and @moves.notes.get(note.place) == note.roll)
     }
 
-    if @notes.get(place) is some(roll) and @is_waiting_at(place) {
+    if @moves.notes.get(place) is some(roll) and @is_waiting_at(place) {
       notes.push(Note { place, roll })
     }
   }
@@ -281,18 +274,13 @@ pub fn Game.solution_price(self) -> Int {
 
 // Seeing the solution counts as taking every remaining hint of each customer who's still hungry.
 pub fn Game.pay_for_solution(edit self) {
+  claim identical(@moves, Moves { ..old @moves, hinted: @moves.hinted })
   claim every order: Word {
     @hints_for(order) == if @is_hungry(order) { max_hints } else { (old self).hints_for(order) }
   }
 
-  claim @night == old @night
-    and @evening == old @evening
-    and @has_closed_early == old @has_closed_early
-    and @has_had_fatal_roll == old @has_had_fatal_roll
-    and identical(@notes, old @notes)
-
   // It costs what was quoted, just once, and none of that comes from those who have eaten.
-  claim (@hinted.size - old @hinted.size) * hint_cost == old @solution_price()
+  claim (@moves.hinted.size - old @moves.hinted.size) * hint_cost == old @solution_price()
   claim @solution_price() == 0 and @takings() == old @takings()
 
   customers = @customers()
@@ -311,47 +299,42 @@ pub fn Game.pay_for_solution(edit self) {
     owed += List.filled(customer.hints_left(), customer.order)
   }
 
-  @hinted += owed
+  @moves.hinted += owed
 }
 
 pub fn Game.is_closed(self) -> Bool {
-  claim result == (@has_closed_early or not @evening.start.can_serve_another(@evening.rolls))
+  claim result == (@moves.has_closed_early or not @evening.start.can_serve_another(@evening.rolls))
 
-  @has_closed_early or @evening.is_over()
+  @moves.has_closed_early or @evening.is_over()
 }
 
 pub fn Game.close_early(edit self) {
-  claim @has_closed_early and @is_closed()
-  claim @night == old @night and @evening == old @evening and @hinted == old @hinted
-  claim identical(@notes, old @notes) and @has_had_fatal_roll == old @has_had_fatal_roll
+  claim identical(@moves, Moves { ..old @moves, has_closed_early: true }) and @is_closed()
 
-  @has_closed_early = true
+  @moves.has_closed_early = true
 }
 
 // Opens the stall again, at the last point from which everyone could be served.
 pub fn Game.take_back_mistake(edit self) {
+  claim identical(@moves, Moves { ..old @moves, rolls: @moves.rolls, has_closed_early: false })
   spec before = old @evening
   claim @evening.rolls == before.rolls[..before.first_fatal_roll() else before.rolls.size]
-  claim @has_same_night_as(old self) and @hinted == old @hinted
-  claim identical(@notes, old @notes) and @has_had_fatal_roll == old @has_had_fatal_roll
 
   // The player is never sent back to a night that's lost, or to a stall that's shut.
   claim @evening.start.can_finish(@evening.rolls)
   claim @has_fed_everyone() or not @is_closed()
 
   @evening.take_back_mistake()
-  @has_closed_early = false
+  @moves.rolls = @evening.rolls
+  @moves.has_closed_early = false
 }
 
 // The stock comes back, the stall opens and the notes go, but hints stay with their night for good.
 pub fn Game.start_over(edit self) {
-  claim @evening.rolls.is_empty() and not @has_closed_early and @notes.is_empty()
-  claim @has_same_night_as(old self) and @hinted == old @hinted
-  claim @has_had_fatal_roll == old @has_had_fatal_roll
+  claim identical(@moves, Moves { ..old @moves, rolls: [], has_closed_early: false, notes: Map() })
 
   @evening = Game(@night).evening
-  @notes = Map()
-  @has_closed_early = false
+  @moves = Moves { ..@moves, rolls: [], has_closed_early: false, notes: Map() }
 }
 
 pub fn Game.customers(self) -> List<Customer> {
@@ -363,7 +346,7 @@ pub fn Game.customers(self) -> List<Customer> {
     invariant customers.size == place
 
     meal = @evening.rolls.first_where(roll => roll.word() == order)
-    hints = @hinted.count(word => word == order)
+    hints = @moves.hinted.count(word => word == order)
     customers.push(Customer { order, person: person_at(@night, place), meal, hints })
   }
 
@@ -396,15 +379,15 @@ pub fn Game.has_fed_everyone(self) -> Bool {
 pub fn Game.is_perfect(self) -> Bool {
   claim result
     == (@evening.start.is_served_by(@evening.rolls)
-      and @hinted.is_empty()
-      and not @has_had_fatal_roll)
+      and @moves.hinted.is_empty()
+      and not @moves.has_had_fatal_roll)
 
-  @has_fed_everyone() and @moves().is_faultless()
+  @has_fed_everyone() and @moves.is_faultless()
 }
 
 pub fn Game.takings(self) -> Int {
   claim 0 <= result <= @possible_takings()
-  claim if @has_fed_everyone() and @hinted.is_empty() { result == @possible_takings() }
+  claim if @has_fed_everyone() and @moves.hinted.is_empty() { result == @possible_takings() }
   claim result == @evening.start.orders.sum(order => if @has_served(order) {
     price + full_tip - hint_cost * @hints_for(order)
   } else {
@@ -437,12 +420,9 @@ fn Game.after_rolling(self, notes: [Note]) -> Game {
 }
 
 spec fn Game.differs_only_in_note(self, other: Game, place: Int) -> Bool {
-  @night == other.night
-    and @evening == other.evening
-    and @hinted == other.hinted
-    and @has_closed_early == other.has_closed_early
-    and @has_had_fatal_roll == other.has_had_fatal_roll
-    and every at: Int { at == place or @notes.get(at) == other.notes.get(at) }
+  identical(@moves, Moves { ..other.moves, notes: @moves.notes }) and every at: Int {
+    at == place or @moves.notes.get(at) == other.moves.notes.get(at)
+  }
 }
 
 spec fn Game.has_served(self, order: Word) -> Bool {
@@ -453,7 +433,7 @@ spec fn Game.is_hungry(self, order: Word) -> Bool {
   @evening.start.orders.has(order) and not @has_served(order)
 }
 
-spec fn Game.hints_for(self, order: Word) -> Int { @hinted.count(word => word == order) }
+spec fn Game.hints_for(self, order: Word) -> Int { @moves.hinted.count(word => word == order) }
 
 spec fn Game.would_give_hint(self, order: Word) -> Bool {
   not @is_closed() and @is_hungry(order) and @hints_for(order) < max_hints
@@ -468,5 +448,5 @@ spec fn Game.has_customer(self, place: Int, customer: Customer) -> Bool {
 }
 
 spec fn Game.is_saved_as(self, night: Night, moves: Moves) -> Bool {
-  @night == night and identical(@moves(), moves)
+  @night == night and identical(@moves, moves)
 }

@@ -80,7 +80,7 @@ pub fn Ledger.star(self, night: Night) -> Star? {
 
 pub fn Ledger.record(edit self, game: Game) {
   spec best_before = old @best(game.night)
-  claim identical(@moves(game.night), game.moves().with_past_of(old @moves(game.night)))
+  claim identical(@moves(game.night), game.moves.with_past_of(old @moves(game.night)))
   claim if game.has_fed_everyone() {
     @best(game.night) == max(best_before else 0, game.takings())
   } else {
@@ -99,7 +99,7 @@ pub fn Ledger.record(edit self, game: Game) {
   // No roll at an open stall, however bad, shows in the star.
   claim if old @star(game.night) == :empty
       and not game.is_closed()
-      and game.moves().hinted.is_empty() {
+      and game.moves.hinted.is_empty() {
     @star(game.night) is not none
   }
 
@@ -115,15 +115,14 @@ pub fn Ledger.record(edit self, game: Game) {
     if night != game.night { @agrees_with(old self, night) }
   }
 
-  moves = game.moves()
   past = @moves(game.night)
   @enter(Entry {
     night: game.night,
-    moves,
+    moves: game.moves,
     best: if game.has_fed_everyone() { game.takings() } else { none },
     has_star: game.is_perfect() and past.is_faultless(),
     has_reviewed_fatal_roll: game.is_closed()
-      and (moves.has_had_fatal_roll or past.has_had_fatal_roll),
+      and (game.moves.has_had_fatal_roll or past.has_had_fatal_roll),
   })
 }
 

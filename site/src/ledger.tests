@@ -15,5 +15,5 @@ test "a night's best survives a worse evening, and a hungry one doesn't count" {
 test "saved moves that break the rules are dropped" {
   rolls = ["PA(TEN)T", "PO(TEN)T", "C(HE)AT"].map(text => rolled(text))
   game = Game.resume(1, Moves { rolls, hinted: ["POINT", "POINT", "POINT", "CHEAT"] })
-  expect game.moves() == Moves { rolls: rolls[..1], hinted: ["POINT", "POINT"] }
+  expect game.moves == Moves { rolls: rolls[..1], hinted: ["POINT", "POINT"] }
 }

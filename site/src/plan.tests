@@ -135,6 +135,6 @@ test "on any night, a plan changes no review, and cooks as its rolls would by ha
   served = by_hand.customers().count(customer => customer.meal is not none)
   wasted = by_hand.evening.rolls.size - served
   expect planned.cook_plan() == Tally { served, wasted, undone }
-  expect Moves { ..planned.moves(), notes: Map() } == by_hand.moves()
+  expect Moves { ..planned.moves, notes: Map() } == by_hand.moves
   expect verdict(planned) == verdict(by_hand)
 }

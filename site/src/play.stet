@@ -34,7 +34,7 @@ tested claim if @shows_solution { @is_reviewing and @game.solution_price() == 0 
 tested claim if @is_reviewing and @game.has_fed_everyone() { star(@game.night) != :empty }
 
 // Every move is in the ledger, even after a save has failed. The last case is for a stale save.
-tested claim saving.ledger.moves(@game.night) == @game.moves() or saved_game(@game.night) == @game
+tested claim saving.ledger.moves(@game.night) == @game.moves or saved_game(@game.night) == @game
 
 // A reload would open the night that's showing, whatever other tabs have played.
 tested claim night_on_load() == @game.night
@@ -186,19 +186,19 @@ fn record_move() {
 
 // The hints and fatal roll that the ledger has for tonight count, though this game didn't see them.
 fn take_on_saved_past() {
-  moves = @game.moves().with_past_of(saving.ledger.moves(@game.night))
-  if moves != @game.moves() { @game = Game.resume(@game.night, moves) }
+  moves = @game.moves.with_past_of(saving.ledger.moves(@game.night))
+  if moves != @game.moves { @game = Game.resume(@game.night, moves) }
 }
 
 fn follow_other_tab() {
   // The other tab's night is now the last one played, and a reload mustn't jump to it.
   if night_on_load() != @game.night { put_night_in_address() }
-  before = @game.moves()
+  before = @game.moves
   if saving.ledger.moves(@game.night) == before { return }
   @game = saved_game(@game.night)
 
   // If the only news is of a fatal roll, emptying the pan would give it away.
-  if @game.moves() != Moves { ..before, has_had_fatal_roll: true } { wipe_worktop() }
+  if @game.moves != Moves { ..before, has_had_fatal_roll: true } { wipe_worktop() }
 }
 
 fn put_night_in_address() { router.replace("?night={@game.night}") }

@@ -33,7 +33,7 @@ pub fn verdict(game: Game) -> Verdict {
   claim if result is :spoiled(mistake) { game.servings().get(mistake.at) == mistake.serving }
 
   // The stall never shuts by itself on a player who could still win.
-  claim if result == :closed_early and game.is_closed() { game.moves().has_closed_early }
+  claim if result == :closed_early and game.is_closed() { game.moves.has_closed_early }
   claim never panics except ["deep recursion"]
 
   if game.evening.first_fatal_roll() is some(at) { return :spoiled(explain(game, at)) }
@@ -46,15 +46,14 @@ pub fn flaw(game: Game, star: Star?) -> Flaw? {
   claim (result is not none)
     == (game.has_fed_everyone() and star != :full and not game.is_perfect())
   claim if result is some(named) {
-    (named != :fatal_roll) == (game.moves().hinted.size > 0)
-      and (named != :hint) == game.moves().has_had_fatal_roll
+    (named != :fatal_roll) == (game.moves.hinted.size > 0)
+      and (named != :hint) == game.moves.has_had_fatal_roll
   }
 
   if star == :full or not game.has_fed_everyone() { return none }
-  moves = game.moves()
-  if moves.is_faultless() { return none }
-  if moves.hinted.is_empty() { return :fatal_roll }
-  if moves.has_had_fatal_roll { :hint_and_fatal_roll } else { :hint }
+  if game.moves.is_faultless() { return none }
+  if game.moves.hinted.is_empty() { return :fatal_roll }
+  if game.moves.has_had_fatal_roll { :hint_and_fatal_roll } else { :hint }
 }
 
 // Returns the customers as they could have been served, keeping the rolls before any mistake.
@@ -101,7 +100,7 @@ fn played_out(game: Game) -> Game {
   plan = ideal.evening.start.plan_after(ideal.evening.rolls)
     else panic("there's a plan until the fatal roll")
   for at, roll in plan {
-    invariant ideal.has_same_night_as(game) and not ideal.moves().has_closed_early
+    invariant ideal.has_same_night_as(game) and not ideal.moves.has_closed_early
     invariant ideal.evening.rolls == made + plan[..at]
 
     proof next_roll_is_allowed(ideal.evening, made + plan, made.size + at)
