@@ -101,7 +101,7 @@ pub fn tonights_star(tab: BrowserTab) -> Text { star_in(tab, ".tonight") }
 fn star_in(tab: BrowserTab, selector: Str) -> Text {
   star = css("{selector} [role=img]")
   if tab.count(star) == 0 { return "-" }
-  is_solid = tab.count(css("{selector} .perfect")) == 1
+  is_solid = tab.count(css("{selector} .solid")) == 1
   expect tab.name_of(star) == if is_solid { "Perfect night" } else { "Star to play for" }
   if is_solid { "★" } else { "☆" }
 }

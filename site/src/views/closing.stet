@@ -4,6 +4,7 @@ import ../game { Serving }
 import ../nights { Night }
 import ../play
 import ../review { Flaw, Mistake }
+import ./clicks { is_first_click }
 import ./rolled { Rolled }
 
 pub view Closing() {
@@ -64,7 +65,7 @@ view Solution() {
 
   <details open={play.shows_solution}>
     // The second half of a double click would hide what the first had paid for.
-    <summary on.click.prevent={if event.click_count < 2 { play.toggle_solution() }}>
+    <summary on.click.prevent={if is_first_click(event) { play.toggle_solution() }}>
       "Show a way to serve everyone"
       if @price > 0 { " −{@price.with_commas()}" }
     </summary>

@@ -2,6 +2,7 @@
 import icons { Icon }
 import ../plan { Note }
 import ../play
+import ./clicks { is_first_click }
 
 // These buttons take each other's places, so each ignores the second half of a double click.
 pub view NoteLine(place: Int, name: Str) {
@@ -13,7 +14,7 @@ pub view NoteLine(place: Int, name: Str) {
         class="plain pencil"
         aria-label="Pencil in for {name}"
         aria-keyshortcuts="{place + 1}"
-        on.click={if event.click_count < 2 { play.pencil(place) }}
+        on.click={if is_first_click(event) { play.pencil(place) }}
       >
         "Pencil in"
       </button>
@@ -30,14 +31,14 @@ view Pencilled(note: Note, name: Str) {
       class="plain note"
       aria-label="{name}’s note: {@roll.word()}, {@roll.filling} in {@roll.wrapper}"
       aria-disabled={@warning == :used_up}
-      on.click={if event.click_count < 2 { play.choose_note(note.place) }}
+      on.click={if is_first_click(event) { play.choose_note(note.place) }}
     >
       {@roll.front()}<u>{@roll.filling}</u>{@roll.back()}
     </button>
     <button
       class="plain rub-out"
       aria-label="Rub out {name}’s note"
-      on.click={if event.click_count < 2 { play.rub_out(note.place) }}
+      on.click={if is_first_click(event) { play.rub_out(note.place) }}
     >
       <Icon name={icons.eraser}/>
     </button>

@@ -2,6 +2,7 @@
 import ../customer { Customer, hint_cost }
 import ../menu
 import ../play
+import ./clicks { is_first_click }
 import ./notes { NoteLine }
 import ./portrait { Mood, Portrait }
 import ./rolled { Rolled }
@@ -54,7 +55,7 @@ view Hint(customer: Customer) {
       <button
         class="plain ask"
         aria-label="{@offer}, {customer.person.first_name}, for {hint_cost} shillings"
-        on.click={if event.click_count < 2 { play.ask_for_hint(customer.order) }}
+        on.click={if is_first_click(event) { play.ask_for_hint(customer.order) }}
       >
         "{@offer} −{hint_cost}"
       </button>

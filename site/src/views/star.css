@@ -1,5 +1,5 @@
 .night-star { display: flex; color: var(--egg); }
-.perfect :global(svg) { fill: currentColor; }
+.solid :global(svg) { fill: currentColor; }
 
 /* A contrast theme puts its own background behind text, but not behind an icon. */
 @media (forced-colors: active) {

@@ -8,13 +8,7 @@ pub table star_name(star: Star) -> Str {
 }
 
 pub view NightStar(star: Star, ...span) {
-  <span
-    class="night-star"
-    class.perfect={star == :full}
-    role="img"
-    aria-label={star_name(star)}
-    ...
-  >
+  <span class="night-star" class.solid={star == :full} role="img" aria-label={star_name(star)} ...>
     <Icon name={icons.star}/>
   </span>
 }

@@ -2,6 +2,7 @@
 import ../game { Tally }
 import ../play { Outcome }
 import ../roll { Word }
+import ./clicks { is_first_click }
 import ./help { Example }
 import ./rolled { Rolled }
 
@@ -33,7 +34,7 @@ pub view Stove() {
       <button
         class="cook"
         aria-disabled={not play.plan.can_cook()}
-        on.click={if event.click_count < 2 { play.cook_plan() }}
+        on.click={if is_first_click(event) { play.cook_plan() }}
       >
         "Cook the plan"
       </button>
