@@ -1,169 +1,152 @@
 # Roll One Word in Another
 
-A word game at a Kampala chapati stall. Every order is one word rolled inside another: TEN inside PAT makes PATENT, for the customer who wants an inventor's protection.
+This is a word game for anyone who likes clues and a little planning. You're the cook at a Kampala stall that rolls omelets inside chapatis, and here both are words. TEN inside PAT makes PATENT, for the customer who wants an inventor's protection. The aim is to make the night's stock stretch to the last customer.
 
-It's a web page written in Stet. Stet's pages are experimental, and this one has only been tried in Chromium.
+The brief (SPEC.md) and the code call a chapati a *wrapper*, and an omelet a *filling*. This file uses the page's words.
 
-    stet run --watch    # serves the page and prints its address; needs Node 22.15 or later
+## Run it, and win the first night
+
+The game is a web page written in Stet. Stet's pages are experimental, and this one has only been tried in Chromium. You need Stet, and Node 22.15 or later. In this folder, run:
+
+    stet run
+
+1. Open the address that it prints. A first visit shows Monday, with three customers and their clues.
+2. Pick the PAT chapati and the TEN omelet, choose the + between A and T, and press "Roll it". Nakato gets PATENT.
+3. Roll ION in LESS, between L and E. Okello gets LIONESS.
+4. Roll IN in POT, between O and T. Amina gets POINT.
+
+A moment later, the closing review says "Everyone ate!", "A perfect night!" and "You took USh 9,000 of a possible 9,000."
+
+The arrow keys also choose the gap, R rolls, and Escape puts both ingredients back. These commands are for working on the game:
+
+    stet run --watch    # rebuilds the page as you edit
     stet test           # needs Chromium; --scripts also runs test/contrast.mjs
     stet prove
     stet release        # writes the site to site/dist
 
-## How to play
-
-Read the clues, pick a chapati and an omelet, choose a gap between the chapati's letters, and roll it. The arrow keys move the opening, R rolls, and Escape puts both back.
-
-Some orders can be rolled two ways. HE(ATE)R and H(EAT)ER please the same customer, but the first takes the ATE that MANATEE needs. You aren't told until closing time.
-
-To plan first, pencil a roll in by a customer's clue, with "Pencil in" or the keys 1 to 8, and then cook the whole plan. Feed everyone with no hint and no fatal roll, and the night gets a star. An empty star means that it's still to play for.
-
-The first week's nights are fixed, and grow from three customers to eight. The other 51 weeks are generated from the night's number, so `?night=40` is the same puzzle for everyone. Progress is kept in the browser. The plain address opens the night last played or chosen in the calendar, and a reload stays on the night that's showing.
-
 ## The rules
 
-From the brief:
+A roll is written here with its omelet in brackets, as in PA(TEN)T. Some orders can be rolled two ways. On Tuesday, HE(ATE)R and H(EAT)ER please the same customer, but the first takes the ATE that MANATEE needs. A roll like that, which leaves no way to serve everyone, is a *fatal roll*.
 
-1. A roll keeps the filling whole, with at least one wrapper letter on each side.
+The brief gives these four rules. Those that follow them were decided here.
+
+1. A roll keeps the omelet whole, with at least one letter of the chapati on each side.
 2. Each ingredient is used once.
-3. The evening's stock can always serve everyone.
-4. The closing review names the first roll that made that impossible.
+3. The night's stock can always serve everyone.
+4. The closing review names the first fatal roll.
 
-Decided here, where the brief is silent:
+### A night
 
-- On any screen from 320 pixels wide, all that's in the pan shows whole, and a tap on a + opens that gap.
-- Every clue shows from the start, and customers can be served in any order. There's no clock. Some nights have spare ingredients.
-- A listed word that nobody's waiting for uses up its ingredients, and goes to the stork. A roll that's off the list comes undone and costs nothing. The list leaves out some rare and offensive words.
-- The stall closes when nobody else can be served, or when the player closes early. From the review, the player can go back to just before the fatal roll, see a solution, or start over.
-- A roll sells for 2,000 shillings and a tip of 1,000. A customer gives two hints, for 500 of the tip each. A night's best takings count only when everyone ate, and never fall.
-- Hints stay with their night for good, and no move gives one back. Starting over restores the stock and opens the stall, but keeps the hints, even after everyone ate.
-- Showing the solution takes every remaining hint of each customer who's still hungry, and its control gives that price beforehand, if there is one. It starts out hidden in every review, and the charge is saved as it shows. Reading the review, closing early and going back are free.
+- There are 364 nights. The first week is written by hand, and grows from three customers to eight. The others are generated from the night's number, so `?night=40` is the same puzzle for everyone.
+- The plain address opens the night last played or chosen in the calendar, and a reload stays on the night that's showing.
+- Every clue shows from the start, customers can be served in any order, and there's no clock. Some nights have spare ingredients.
+- The stall has a list of words, which leaves out some rare and offensive ones. A roll that's off the list comes undone and costs nothing. A listed word that nobody's waiting for uses up its ingredients, and goes to the stork that stands by the stall.
+- The stall closes when nobody else can be served, or when the player closes early. Nothing reveals a fatal roll before the review that follows.
+- From the review, the player can go back to just before the first fatal roll, see a solution, or start over with the whole stock. Closing early, reading the review and going back are free.
 
-## Notes and the plan
+### Takings and hints
 
-- While the pan holds a complete roll, it can be pencilled for anyone who's waiting, word or not. That replaces their earlier note and empties the pan. It's free, and uses nothing up. Keys 1 to 8 go by place in the queue, counting those who have eaten, and do nothing if nobody's waiting there.
+- A roll sells for 2,000 shillings and a tip of 1,000. A night's best takings count only when everyone ate, and never fall.
+- A waiting customer gives two hints, for 500 of the tip each. Hints stay with their night for good, even if it's won and started over.
+- Showing the solution takes every remaining hint of each customer who's still hungry, and its control gives that price beforehand, if there is one. It starts out hidden in every review.
+
+### Notes and the plan
+
+- Any complete roll in the pan, word or not, can be pencilled in as a waiting customer's *note*. That replaces their earlier note and empties the pan. Keys 1 to 8 do this by place in the queue, counting those who have eaten, and do nothing if nobody's waiting there.
+- Notes are free, and give nothing away. What shows of them never depends on the answers or the word list, and they never change the stock, takings or review.
 - Choosing a note puts its roll in the pan, and keeps the note. Rubbing one out leaves the pan alone.
 - A note is hidden, and counts for nothing, while its customer is fed or the stall is closed. Going back and opening up again keep every note, and starting over rubs them all out.
-- A note with an ingredient that's gone says "Used up". It can't be chosen, and marks and clashes with nothing. Of the others, those that share a chapati or an omelet each say "Clash". In the trays, a pencilled ingredient has a pencil, and a clashing one has a warning sign and a dashed edge. Both can still be picked.
-- Notes give nothing away. What shows of them never depends on the answers or the word list, and pencilling never changes the stock, takings or review.
-- "Cook the plan" is available when a note shows, and none has a warning. It empties the pan, and rolls the notes that were showing in queue order, exactly as by hand, until the stall closes. The line under the pan counts those that were served, went to the stork and came undone.
+- A note with an ingredient that's gone says "Used up". It can't be chosen, and marks and clashes with nothing. Other notes that share an ingredient each say "Clash". In the trays, a pencilled ingredient has a pencil, and a clashing one has a warning sign and a dashed edge. Both can still be picked.
+- "Cook the plan" is available when a note shows, and none has a warning. It empties the pan, and rolls those notes in queue order, exactly as by hand, until the stall closes. The line under the pan counts those that were served, went to the stork and came undone.
 
-## A perfect night
+### Stars
 
-- An evening is perfect when everyone eats, and that night has never had a hint or a fatal roll. Going back, starting over and reloading forgive neither, and showing the solution counts as hints. Closing early, rolls that come undone and harmless rolls for the stork don't spoil it.
-- Its review adds "A perfect night!", and the calendar gives the night a star for good. A later evening on a starred night is judged by the same rule, so it may not be called perfect. Takings are unchanged.
-- Nothing reveals a fatal roll before the review.
-- A night whose star is still to play for has an empty star in the calendar, and one that a hint or a fatal roll has spoiled has none. Tonight's star, full or empty, also shows beside the takings, and the two are always the same. Both stand out in light and dark high-contrast themes.
-- A hint takes the empty star at once. **A fatal roll takes it only at the night's next review,** since a star that went any sooner would give the roll away. Once it has gone, it doesn't come back.
-- When everyone ate and the night has no star, the review says why: a hint, an earlier roll that ran the stock short, or both. A night that has its star gets no such line.
+- A night is *perfect* when everyone eats, and it has never had a hint or a fatal roll. Going back, starting over and reloading forgive neither. Closing early, rolls that come undone and harmless rolls for the stork don't spoil it.
+- The review then says "A perfect night!", and the night has a full star for good, which adds nothing to the takings. A later try at that night is judged by the same rule, so it may not be called perfect.
+- An empty star is still to play for. A hint takes it at once, but a fatal roll takes it only at the night's next review, since any sooner would give the roll away. It never comes back.
+- The calendar shows each night's star, and tonight's also shows beside the takings.
+- When everyone ate and the night has no star, the review says why: a hint, an earlier roll that ran the stock short, or both.
 
-## Saving
+### Saving
 
-- Every move is saved at once, pencilling and rubbing out included. If storage is full, the player is warned and can play on, hints and solution included, but a reload loses what wasn't saved.
-- Once there's room, a tab's next move saves all that it has played, on every night, and the warning goes. What other tabs saved meanwhile is kept.
-- If two tabs played the same night, the save has the rolls and notes of the one that saved last, the higher best, and each customer's larger number of hints. A star or a fatal roll from either counts, and an empty star that has gone in either stays gone. Just looking at a night isn't playing it.
-- A save is damaged if it has no list of nights, or if a night can't be read or has a field whose name no version of the game has written. A night that can't be read starts afresh, and one with an unknown field keeps the rest. A fault outside the nights, such as a bad number for the last night played, isn't damage.
+The browser keeps a *ledger* of every night's moves, best takings and star.
+
+- Every move is saved at once, including notes and the solution's price. If storage is full, the player is warned and can still make every move. Once there's room, a tab's next move saves all that it has played, on every night, and the warning goes.
+- What other tabs saved is kept. If two played the same night, the ledger has the rolls and notes of the one that saved last, the higher best, and each customer's larger number of hints. A full star, a fatal roll or a lost empty star counts if either has it. Just looking at a night isn't playing it.
+- A save is *damaged* if it has no list of nights, or if a night can't be read or has a field that no version of the game has written. A night that can't be read starts afresh, and one with an unknown field keeps the rest. A fault outside the nights, such as a bad number for the last night played, isn't damage.
 - If the page opens on a damaged save, "Some saved progress couldn’t be read." shows until it's dismissed. It doesn't return once a move has been saved.
-- Saving never destroys a damaged save's text. It's first copied to `ledger.unread`, and later ones to `ledger.unread.2` and so on. If there's no room for the copy, storage counts as full.
+- Before a damaged save is replaced, its text is copied to `ledger.unread`, and later ones to `ledger.unread.2` and so on. If there's no room for the copy, storage counts as full.
+
+### The screen
+
+- On any screen from 320 pixels wide, all that's in the pan shows whole, and a tap on a + opens that gap.
+- Full and empty stars stand out in light and dark high-contrast themes.
 
 ## Limits
 
 - Nothing checks that a clue is fair. If one also fits another listed word, that word goes to the stork, and may be a fatal roll.
 - The pan spells whatever the player builds, rude or not.
+- The nights stay as they were published, repeats included. Nights 155 and 267 are the same puzzle in another order, STINKY is ordered on 62 nights, and the year uses only 229 of the list's 288 clues.
 - A player who leaves a night in the pause before its review loses the empty star to a fatal roll, without seeing that review.
 - At 390×844, the warning about saving can lie over "Roll it" until it's dismissed.
 - In a dark contrast theme, "Everyone ate" is hard to read on tonight's row of the calendar.
-- Damage that leaves a well-formed save, such as 9001 for 9000, isn't noticed.
+- A reload forgets whatever full storage couldn't save, even a hint or a fatal roll. Until that's saved, another tab doesn't know of it, and can earn the star.
 - A browser has no lock on its storage, so two tabs' saves 20 ms apart can lose a move.
-- Saves from before there were stars don't record past mistakes, so each of their nights is judged by the rolls and hints that it holds. A fatal roll that had been taken back is forgiven, and a win that had been started over has its star to play for.
-- Saves from before there were empty stars don't record reviews. A fatal roll in one counts as reviewed if the stall is closed, or no such roll is still among the night's rolls. So a night that was saved between a second fatal roll and its review shows an empty star until then. A tab that's still running that version drops the record when it saves, and each night is then judged in this way.
-- A fatal roll that full storage couldn't save is forgotten by a reload, as a hint is. Until it's saved, another tab doesn't know of it, and can earn the star.
-- A tab that's still running the version from before stars drops every note, star and remembered fatal roll when it saves. Each night is then judged as in an old save.
-- The 364 nights stay as they were published, repeats included. Nights 155 and 267 are the same puzzle in another order, STINKY is ordered on 62 nights, and the year uses only 229 of the list's 288 clues.
+- Damage can lose takings, hints and stars. If it leaves a well-formed save, such as 9001 for 9000, it isn't noticed.
+- Saves from before there were stars don't record past mistakes, so each night is judged by the rolls and hints that it holds. A fatal roll that had been taken back is forgiven, and a win that had been started over has its star to play for.
+- Saves from before there were empty stars don't record reviews. A fatal roll in one counts as reviewed if the stall is closed, or no such roll is still among the night's rolls. So a night that was saved between a second fatal roll and its review shows an empty star until then.
+- A tab that's still running one of those versions saves in its own form, and each night is then judged as an old one. Both drop the record of reviews, and the earlier also drops every note, star and remembered fatal roll.
 
 ## What's proved
 
-The proofs cover the game's rules, on every night. They share three gaps:
+`stet prove` proves what follows for every night and any moves. The proofs stop where the page takes over, and don't cover reading a save or judging an older version's. They don't rule out a crash, except in working out the review and the solution, which can only run out of stack or memory.
 
-- They stop where the page takes over. That it calls the right rule, shows the answer in the right words and saves it is only tested.
-- They don't cover reading a save from the browser, or working out the stars of an older version's save. A damaged save can lose takings, hints and stars.
-- They don't rule out a crash, except where that's said below.
-
-A *fatal roll* is one that leaves no way to serve everyone. The *ledger* is the record of every night's moves, best takings and star.
-
-**The four rules** (roll.stet, stall.stet, evening.stet, game.stet, review.stet)
-
-- **Rule 1.** A roll's word is its whole filling inside its wrapper, with a letter or more on each side.
-- **Rule 2.** Every roll comes from the night's stock, and no two share a wrapper or a filling. A roll is accepted exactly when the stall is open, its ingredients are still there, and its word is listed. One that's refused changes nothing.
-- **Rule 3** is checked each time that a night opens, and a night that failed would crash. The check is proved: it passes exactly when the orders are different listed words, and the stock can serve them all. That all 364 nights get made and pass it is only tested.
-- **Rule 4.** The review blames a roll exactly when everyone can no longer be served, and it blames the first fatal one. It finds that everyone ate exactly when they did. That it names the right customers as having lost out is only tested.
-
-**Playing a night** (game.stet, pan.stet, customer.stet, review.stet)
-
-- **The pan** can open a wrapper at any gap between its letters, and nowhere else. It rolls just what it holds. Picking one ingredient leaves the other alone, and a note fills it with that very roll.
-- **Meals.** A customer gets the first roll that spells their order, and the stork gets the other rolls.
-- **Hints.** A hint is given exactly when the stall is open, and that customer is waiting and has one left. No move gives one back.
-- **Takings.** Each customer who ate pays the price and a tip, less their hints, which never cost more than the tip. Feeding everyone with no hints earns all that the review calls possible.
-- **Closing.** The stall is closed exactly when the player closed it, or nobody else can be served.
-- **Going back** keeps just the rolls before the first fatal one. The night can then be won, and the stall is open if anyone is waiting. Starting over leaves no rolls.
-- **The solution** serves everyone their own order from the night's stock, and uses no ingredient twice. It keeps the player's rolls that fed someone before the mistake. Working out the review and the solution can't crash, short of running out of stack or memory.
-- **Paying for the solution** takes every remaining hint of those who are hungry, and none from anyone else. It costs what was quoted, just once, and leaves the takings so far alone.
-
-**Notes and the plan** (game.stet, plan.stet)
-
-- **Pencilling** is allowed exactly when the stall is open and that customer is waiting, and only then does their note show. Pencilling or rubbing out changes that one note, and nothing else. Starting over rubs them all out, and rolling, hints, closing and going back keep them.
-- **Warnings.** A note is used up exactly when its chapati or omelet has gone. Any other note clashes exactly when it shares a chapati or an omelet with another that isn't used up.
-- **Marks.** An ingredient's mark goes by how many notes have it, not counting used-up ones. That one note gives a pencil, and more give a warning sign, is only tested.
-- **Notes give nothing away.** Their warnings and marks depend only on the notes that show and the stock that's left.
-- **Cooking the plan** happens exactly when a note shows and none has a warning. It does just what rolling those notes by hand would, in queue order. Its counts add up to the notes, unless the stall closed. How they're split between "served" and "to the stork" is only tested.
-
-**Stars** (game.stet, ledger.stet, review.stet)
-
-- **A perfect night** is exactly one on which everyone ate, with no hint and no fatal roll. Every fatal roll is remembered, and no move forgives one.
-- **The full star** is given exactly for a perfect night, unless the ledger already has a hint or a fatal roll for it. It's never taken away. That another tab's hint or fatal roll stops it too is only tested.
-- **The empty star** shows on a night that has no full one, until a hint is taken or the stall closes after a fatal roll. Then it's gone for good. So a roll that leaves the stall open never takes it. That it stays through the pause between a closing roll and the review is only tested.
-- **The reason for no star** is given exactly when everyone ate, the night wasn't perfect, and it has no full star. It names a hint exactly when there was one, and likewise a fatal roll.
-
-**The ledger** (game.stet, ledger.stet)
-
-- **Coming back to a night.** Replaying its moves restores it just as it was. Even edited moves can't give a game that breaks the four rules.
-- **Recording a night** keeps its moves, and any hints or fatal roll that it already had, and leaves the other nights alone. Its best changes only when everyone ate, to the higher of the old best and tonight's.
-- **Combining two tabs' ledgers** keeps the later one's rolls and notes for the nights that it has, and leaves the other nights alone. It keeps the higher best, and each customer's larger number of hints. A full star, a fatal roll or a lost empty star counts exactly when either tab has it.
-- **No change to the ledger** lowers a best, drops a hint or forgets a fatal roll.
+- **Rules 1, 2 and 4** always hold. A roll is accepted exactly when the stall is open, its ingredients are there and its word is listed, and one that's refused changes nothing. The review blames a roll exactly when there was a fatal one, and finds that everyone ate exactly when they did.
+- **Rule 3** is checked each time that a night opens, and a night that failed would crash. The check is proved to pass exactly when the orders are different listed words, and the stock can serve them all.
+- **The pan** opens a chapati at any gap and nowhere else, and rolls just what it holds. Picking one ingredient leaves the other alone, and a note fills it with that very roll.
+- **A night** follows its rules on who gets a roll, when the stall closes, going back and starting over. After going back, it can be won, and the stall is open if anyone is waiting. Each move leaves the rest of the game as it was.
+- **Takings and hints** follow their rules on what a customer pays, when a hint is given and kept, and the night's best. Hints never cost more than the tip, and feeding everyone with none earns all that the review calls possible.
+- **The solution** serves everyone their own order from the stock, and keeps the rolls that fed someone before the mistake. It costs what was quoted, just once, and nothing from those who have eaten.
+- **Notes** follow their rules on when they're allowed, shown, kept, used up and clashing. Warnings and marks depend only on the notes that show and the stock that's left. Cooking the plan is available just when its rule says, and does what rolling by hand would. Its counts add up to the notes, unless the stall closed.
+- **Stars** follow their rules on which nights are perfect, when a star is earned and lost, and the reason for no star. Every fatal roll is remembered, and a roll that leaves the stall open never takes the empty star.
+- **The ledger** records a night without touching the others, and combines two tabs by the rule above. No change to it lowers a best, or loses a hint, a fatal roll or a full star. Replaying a night's moves restores it just as it was, and even edited moves can't break the four rules.
 
 ## What's only tested
 
-- Reading the word list. Every night has a clue and a different person for each order, and its intended number of traps or more.
-- That the nights never change. Each week has a checksum of its stock, orders and stray words, and night 40 is also read from the page.
-- That a fatal roll always took from someone, that the review leaves nobody out whom it took from, and that there was another way to roll a wanted word. These are tried on every night's opening traps, and on drawn games from the whole year.
-- That a game survives being written as JSON and read back, and that a save from the first version still loads. A save is checked as it's read, and a bad value in one night leaves the other nights alone. Each character of one save is changed in turn, and it counts as damaged exactly when reading loses part of a night. No drawn game's own save does, nor a win from each earlier version.
-- That a night in a save from before stars is judged by its rolls and hints, and keeps that star or fatal roll once it's played again.
-- That the star beside the takings is tonight's in the calendar, and that both have the right name. That one is solid and the other hollow was checked in pictures.
-- That in light and dark high-contrast themes, each icon on the stall, the calendar and the review has a contrast of 3 to 1 or more, unless its button is disabled, and that only the full star is solid. Those themes are Chromium's emulation (test/contrast.mjs).
-- That notes leave the review and the solution as they were, on drawn plans from the whole year, and that the page shows no fatal roll before the review.
-- That saving resumes once there's room, and merges with the newest save. Two tabs make drawn moves while storage fills and empties, and after each one, both pages and the save are compared with a model (two_tabs.tests).
-- That a damaged save's text is kept. Two tabs make moves in eight drawn sessions, while the save is damaged and Chromium's real storage fills and empties (views/damage.tests).
-- That the page calls the right rule and keeps its answer, as when it charges for showing the solution. After every event in a page test, the game has to be in the ledger, and that has to be saved unless the latest try failed. A solution that shows has to be paid for, a review in which everyone ate can't leave an empty star, a reload has to open the same night, and whatever is in the pan has to be in stock (play.stet).
-- That nothing in the pan is covered, and a tap on a + opens its gap. That's tried on 32 drawn nights and screens, and with the year's widest ingredients in the smallest pans (views/stove.tests).
-- All that the page shows and does, including the review's wording and its roll number, the prices, hints, links, keys, the focus, reloads, two tabs, a damaged save and a phone's width. A fresh night 7 fits 390×844 and 820×700, with the pan empty or half filled, and notes cover no clue or hint at five sizes. That's with the test machine's fonts, and a night with longer clues can be taller.
+- **The nights.** The word list can be read, and all 364 nights get made and open. Each has a clue and a different person for each order, and at least its intended number of tempting fatal rolls. A checksum for each week shows that they never change.
+- **The review's explanation.** A fatal roll always took from someone, the review names just those customers, and a wanted word could have been rolled another way. That's tried on each night's tempting first rolls, and on random games.
+- **Parts of the notes.** One note gives a pencil, and more give a warning sign. A plan's counts are rightly split between "served" and "to the stork", and notes leave the review and the solution as they were.
+- **Parts of the stars.** Another tab's hint or fatal roll stops a full star, and the empty star stays through the pause before a review.
+- **Saves.** Random games come back from their text, and each older version's saves open and are judged as described. Each character of one save is changed in turn, and it counts as damaged exactly when a night loses by it.
+- **Two tabs.** They make random moves while storage fills and empties, and both pages and the save are compared with a model. Eight more sessions do that with damaged saves in Chromium's real storage, and check that no text is destroyed.
+- **The page.** Tests read back what it shows and does, including its wording, prices, links, keys and focus, and the example above. After every event, the `tested claim`s in play.stet and saving.stet check that it's in step with the ledger and the stock.
+- **The screen.** The pan is tried on 32 random nights and screens, and with the widest ingredients in the smallest pans. A fresh night 7 fits 390×844 and 820×700, with the pan empty or half filled, and notes cover no clue or hint at five sizes. That's with the test machine's fonts, and a night with longer clues can be taller.
+- **Contrast.** In Chromium's emulated contrast themes, each icon on the stall, the calendar and the review has a contrast of 3 to 1 or more, unless its button is disabled. Only the full star is solid, which in the ordinary theme was only checked in pictures.
 
-No test can say that a clue is fair or that the tunes sound right, and nobody has listened to them.
+No test can say that the tunes sound right, and nobody has listened to them.
 
 ## The code
 
-It's all in site/src.
+The game is in site/src. A file's tests are beside it, with the same name and the ending .tests.
 
 | Files | What they have |
 |-|-|
 | roll, stall, evening | The four rules, and their proofs |
 | menu, words/ | The word list. Candidates were found with a spelling dictionary, and the clues were written for this game |
 | nights, crowd | The first week, and the generator. Changing the generator or the word list can change the nights, so that links open other puzzles and saved rolls are dropped. nights.tests fails if it does |
-| game, customer, people, pan, plan, review, ledger | The rest of the game, as plain values |
-| play, keys, sound | The page's state |
+| game, customer, people, pan, plan, review | The rest of a night, as plain values |
+| ledger, entry | The ledger's rules, and one night's entry as each version saved it |
+| save_text | Reading a save, and telling whether it's damaged. A new saved field has to be added to its list |
+| save_slot, saving | What the browser has stored, and what this tab has yet to save |
+| play, keys, sound | Tonight's state, and the player's moves |
 | app, views/ | What's drawn |
+| saving.tests, two_tabs.tests | Saving, full storage and other tabs, and the model of two tabs |
+| old_saves.tests, views/damage.tests, views/star.tests | The page's tests of older versions' saves, damaged saves and stars |
+| helpers.tests, player.tests, samples.tests | What the tests share: rolls, a player's steps, and the text of saves |
 
 Of Stet's own parts, the page uses the look, icons, dialog, tooltips and shortcuts. It leaves these:
 
 - **extra/data_table,** since the review is a short numbered list whose order is its meaning.
-- **extra/sortable,** since the player never puts anything in order, and a wrapper's letters mustn't move.
+- **extra/sortable,** since the player never puts anything in order, and a chapati's letters mustn't move.
 - **extra/undo,** since a roll is meant to be final until the review.
 - **Toasts,** since what came of a roll belongs under the pan, and should stay until the next move. On a phone, a toast about a damaged save would cover the trays, so that message is one of the look's alerts.

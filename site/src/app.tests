@@ -1,4 +1,5 @@
 import test_tabs { css, open_blank_tab, open_tab, role, wait }
+import ./helpers { winning_monday }
 import ./keys
 import ./player { cook, fill_pan, meals, notes, open_quiet_tab, said, stock, stork }
 
@@ -19,6 +20,16 @@ test "the page talks the cook through a first roll" {
   expect said(tab) == "PATENT! “Webale,” says Nakato."
   expect stock(tab) == "LESS POT / IN ION"
   expect tab.is_disabled("Roll it")
+}
+
+test "README.md's example wins the first night" {
+  tab = open_quiet_tab("/")
+  cook(tab, winning_monday)
+  expect tab.texts(css(".fed .name, .fed .meal")).join(" ")
+    == "Nakato PATENT Okello LIONESS Amina POINT"
+  wait(2s)
+  expect tab.texts(css(".closing h2, .perfect, .total"))
+    == ["Everyone ate!", "A perfect night!", "You took USh 9,000 of a possible 9,000."]
 }
 
 test "a roll that isn't a word costs nothing, and can be opened elsewhere" {
