@@ -39,7 +39,7 @@ The brief gives these four rules. Those that follow them were decided here.
 
 - There are 364 nights. The first week is written by hand, and grows from three customers to eight. The others are generated from the night's number, so `?night=40` is the same puzzle for everyone.
 - The plain address opens the night last played or chosen in the calendar, and a reload stays on the night that's showing.
-- Every clue shows from the start, customers can be served in any order, and there's no clock. Some nights have spare ingredients.
+- Every clue shows from the start, customers can be served in any order, and there's no clock. A customer gets the first roll that spells their order. Some nights have spare ingredients.
 - The stall has a list of words, which leaves out some rare and offensive ones. A roll that's off the list comes undone and costs nothing. A listed word that nobody's waiting for uses up its ingredients, and goes to the stork that stands by the stall.
 - The stall closes when nobody else can be served, or when the player closes early. Nothing reveals a fatal roll before the review that follows.
 - From the review, the player can go back to just before the first fatal roll, see a solution, or start over with the whole stock. Closing early, reading the review and going back are free.
@@ -71,7 +71,7 @@ The brief gives these four rules. Those that follow them were decided here.
 
 The browser keeps a *ledger* of every night's moves, best takings and star.
 
-- Every move is saved at once, including notes and the solution's price. If storage is full, the player is warned and can still make every move. Once there's room, a tab's next move saves all that it has played, on every night, and the warning goes.
+- Every move is saved at once, including notes and the charge for a solution. If storage is full, the player is warned and can still make every move. Once there's room, a tab's next move saves all that it has played, on every night, and the warning goes.
 - What other tabs saved is kept. If two played the same night, the ledger has the rolls and notes of the one that saved last, the higher best, and each customer's larger number of hints. A full star, a fatal roll or a lost empty star counts if either has it. Just looking at a night isn't playing it.
 - A save is *damaged* if it has no list of nights, or if a night can't be read or has a field that no version of the game has written. A night that can't be read starts afresh, and one with an unknown field keeps the rest. A fault outside the nights, such as a bad number for the last night played, isn't damage.
 - If the page opens on a damaged save, "Some saved progress couldn’t be read." shows until it's dismissed. It doesn't return once a move has been saved.
